@@ -1,0 +1,120 @@
+// A table of categorical records, and the count tables that are made from it.
+
+// Equal records are stored once, with a count, since a search reads them many times over.
+pub type Records {
+  pub readonly fields: List<Text>,
+  pub readonly size: Size,
+  // For each field, its categories in the order that they were met. A code is a position here.
+  categories: List<Map<Text, ()>>,
+  counts: Map<List<u32>, Int>,
+}
+  claim @size == @counts.values().sum()
+  claim every _, count in @counts { count > 0 }
+  claim every j in 0..@fields.size {
+    every i in 0..j { @fields[i] != @fields[j] }
+  }
+
+pub type RecordsError = repeated_field(Text) | wrong_size(WrongSize)
+
+// The record's number counts from 1.
+pub data WrongSize { record: Size, values: Size, fields: Size }
+
+pub RecordsError is Shown {
+  fn text(self) -> Text {
+    match self {
+      :repeated_field(name) => "two fields are named {name}"
+      :wrong_size(WrongSize { record, values, fields }) =>
+        "record {record} has {values.with_noun("value")} for {fields.with_noun("field")}"
+    }
+  }
+}
+
+// How often each category of a field was seen with each combination of its parents' categories.
+// Combinations that were never seen have no cell. The cells are sorted by `given`, then `value`.
+pub data CountTable { field: Text, parents: List<Text>, cells: List<Cell> }
+
+// `given` has one category for each of the table's parents, in their order.
+pub data Cell { given: List<Text>, value: Text, count: Int }
+
+// Returns the number of records that have this value and these parents' values.
+pub fn CountTable.count(self, value: Str, given: [Text] = []) -> Int {
+  require given.size == @parents.size
+
+  at = @cells.partition_point(cell => (cell.given[..], cell.value[..]) < (given, value))
+  if @cells.get(at) is some(cell) and cell.given == given and cell.value == value {
+    cell.count
+  } else {
+    0
+  }
+}
+
+pub fn CountTable.total(self) -> Int { @cells.sum(cell => cell.count) }
+
+// Returns a table with these fields and no records yet.
+pub fn Records.new(fields: [Text]) -> Records fails RecordsError {
+  claim if succeeds { result.fields == fields and result.size == 0 }
+
+  for at, field in fields {
+    if fields[..at].has(field) { fail :repeated_field(field) }
+  }
+
+  Records { fields, size: 0, categories: fields.map(_ => Map<Text, ()>()), counts: Map() }
+}
+
+pub fn Records.of(fields: [Text], rows: [List<Text>]) -> Records fails RecordsError {
+  claim if succeeds { result.fields == fields and result.size == rows.size }
+
+  var records = Records.new(fields)
+  for row in rows { records.add(row) }
+  records
+}
+
+// Adds a record, which has one value for each field. Every distinct text is a category, even "".
+pub fn Records.add(edit self, record: [Text]) fails RecordsError {
+  claim fails == (record.size != @fields.size)
+  claim if succeeds { @size == old @size + 1 } else { identical(self, old self) }
+  claim @fields == old @fields
+
+  if record.size != @fields.size {
+    fail :wrong_size(WrongSize { record: @size + 1, values: record.size, fields: @fields.size })
+  }
+
+  var codes = List<u32>()
+  for field, value in record {
+    codes.push(u32(@categories[field].position_or_insert(value, ())))
+  }
+
+  @counts.increment(codes)
+  @size += 1
+}
+
+internal fn Records.count_table(self, field: Int, parents: [Int]) -> CountTable {
+  claim result.cells.sum(cell => cell.count) == @size
+
+  var cells = @family_counts(field, parents).entry_list().map(entry => Cell {
+    given: List.filled_by(parents.size, at => @category(parents[at], entry.key.0[at])),
+    value: @category(field, entry.key.1),
+    count: entry.value,
+  })
+
+  cells.sort_by(cell => (cell.given[..], cell.value[..]))
+  CountTable { field: @fields[field], parents: parents.map(parent => @fields[parent]), cells }
+}
+
+// Counts the records by the codes of the parents and the code of the field.
+fn Records.family_counts(self, field: Int, parents: [Int]) -> Map<(List<u32>, u32), Int> {
+  claim result.values().sum() == @size
+
+  var counts = Map<(List<u32>, u32), Int>()
+  for at in 0..@counts.size {
+    invariant counts.values().sum() == @counts.values()[..at].sum()
+
+    codes = @counts.key_at(at)
+    key = (parents.map(parent => codes[parent]), codes[field])
+    counts.get_or_insert(key, 0) += @counts.value_at(at)
+  }
+
+  counts
+}
+
+fn Records.category(self, field: Int, code: u32) -> Text { @categories[field].key_at(code) }

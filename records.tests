@@ -1,0 +1,48 @@
+fn weather() -> Records {
+  Records.of(
+    ["sky", "street"],
+    [["rain", "wet"], ["clear", "dry"], ["rain", "wet"], ["clear", "wet"], ["", "dry"]],
+  )
+}
+
+test "a count table lists what was seen, in order" {
+  expect weather().count_table(1, [0]) == CountTable {
+    field: "street",
+    parents: ["sky"],
+    cells: [
+      Cell { given: [""], value: "dry", count: 1 },
+      Cell { given: ["clear"], value: "dry", count: 1 },
+      Cell { given: ["clear"], value: "wet", count: 1 },
+      Cell { given: ["rain"], value: "wet", count: 2 },
+    ],
+  }
+}
+
+test "a field with no parents is counted by itself" {
+  counts = weather().count_table(1, [])
+  expect counts.count("wet") == 3 and counts.count("dry") == 2 and counts.count("icy") == 0
+}
+
+test "two fields can't share a name" {
+  expect Records.new(["a", "b", "a"]) fails :repeated_field("a")
+  expect "{RecordsError.repeated_field("a")}" == "two fields are named a"
+}
+
+test "a record of the wrong size is refused, and changes nothing" {
+  var records = weather()
+  problem = WrongSize { record: 6, values: 1, fields: 2 }
+  expect records.add(["fog"]) fails RecordsError.wrong_size(problem)
+  expect records == weather()
+  expect "{RecordsError.wrong_size(problem)}" == "record 6 has 1 value for 2 fields"
+}
+
+type Color = red | green | blue
+
+test "each cell counts the records that match it" (colors: List<(Color, Color, Color)>) {
+  rows = colors.map(((a, b, c)) => [a, b, c].map(color => "{color.name}"))
+  counts = Records.of(["a", "b", "c"], rows).count_table(1, [2, 0])
+  expect counts.total() == rows.size
+  for row in rows {
+    expect counts.count(row[1], given: [row[2], row[0]]) == rows.count(other => other == row)
+  }
+}
