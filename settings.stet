@@ -1,0 +1,125 @@
+// What the user asks of a network, and what that allows as each field's parents.
+
+import ./field_set { Field, FieldCount, FieldSet }
+
+// `from` is a parent of `to`.
+pub data Link { from: Text, to: Text }
+
+pub Link is Shown {
+  fn text(self) -> Text { "{@from} -> {@to}" }
+}
+
+pub data Settings {
+  // The most parents that a field may have, counting the required ones.
+  max_parents: Size,
+  // Limits for particular fields, which replace `max_parents` for them.
+  parent_limits: Map<Text, Size> = Map(),
+  required: List<Link> = [],
+  // Each forbids one direction. To keep two fields apart, forbid both.
+  forbidden: List<Link> = [],
+  // The search takes 17 bytes for each subset of the fields, which is 285 MB at 24 fields. This
+  // limit keeps a wide table from using up the machine's memory by surprise.
+  max_fields: FieldCount = 24,
+}
+
+pub fn Settings.parent_limit(self, field: Str) -> Size {
+  @parent_limits.get(field) else @max_parents
+}
+
+pub type Problem =
+  | too_many_fields(Size)
+  | unknown_field(Text)
+  | required_and_forbidden(Link)
+  | too_many_required(Text)
+  // Each of these fields is a required parent of the next, and the last of the first.
+  | required_cycle(List<Text>)
+
+pub Problem is Shown {
+  fn text(self) -> Text {
+    match self {
+      :too_many_fields(count) => "there are {count} fields, which is more than max_fields"
+      :unknown_field(name) => "no field is named {name}"
+      :required_and_forbidden(link) => "{link} is both required and forbidden"
+      :too_many_required(field) => "{field} has more required parents than its limit"
+      :required_cycle(fields) => "the required links form a cycle through {fields.join(", ")}"
+    }
+  }
+}
+
+// Which sets of parents one field may have. The required ones are `permitted` too.
+pub data ParentRule { required: FieldSet, permitted: FieldSet, limit: Size }
+
+pub fn ParentRule.allows(self, parents: FieldSet) -> Bool {
+  @required.is_within(parents) and parents.is_within(@permitted) and parents.size() <= @limit
+}
+
+// Returns a rule for each field. It fails unless some network can keep them all.
+internal fn Settings.parent_rules(self, fields: [Text]) -> List<ParentRule> fails Problem {
+  if fields.size > @max_fields { fail :too_many_fields(fields.size) }
+  @check_names(fields)
+  if @required.first_where(link => @forbidden.has(link)) is some(link) {
+    fail :required_and_forbidden(link)
+  }
+
+  rules = fields.map(child => @parent_rule(fields, child))
+  if required_cycle(rules) is some(cycle) {
+    fail :required_cycle(cycle.map(field => fields[field]))
+  }
+
+  if rules.find_where(rule => rule.required.size() > rule.limit) is some(field) {
+    fail :too_many_required(fields[field])
+  }
+
+  rules
+}
+
+// A misspelled name would otherwise leave an instruction with no effect.
+fn Settings.check_names(self, fields: [Text]) fails Problem {
+  for link in @required { check_link(link, fields) }
+  for link in @forbidden { check_link(link, fields) }
+  for name, _ in @parent_limits { check_name(name, fields) }
+}
+
+fn check_link(link: Link, fields: [Text]) fails Problem {
+  check_name(link.from, fields)
+  check_name(link.to, fields)
+}
+
+fn check_name(name: Text, fields: [Text]) fails Problem {
+  if not fields.has(name) { fail :unknown_field(name) }
+}
+
+fn Settings.parent_rule(self, fields: [Text], child: Text) -> ParentRule {
+  ParentRule {
+    required: linked_to(child, @required, fields),
+    permitted: FieldSet.matching(fields.size, field => {
+      fields[field] != child and not @forbidden.has(Link { from: fields[field], to: child })
+    }),
+    limit: @parent_limit(child),
+  }
+}
+
+fn linked_to(child: Text, links: [Link], fields: [Text]) -> FieldSet {
+  FieldSet.matching(fields.size, field => links.has(Link { from: fields[field], to: child }))
+}
+
+// Returns a cycle of required links, if there is one.
+fn required_cycle(rules: [ParentRule]) -> List<Int>? {
+  // Each round clears the fields whose required parents have all been cleared.
+  var cleared = FieldSet {}
+  for _ in rules {
+    cleared = FieldSet.matching(rules.size, field => rules[field].required.is_within(cleared))
+  }
+
+  // Every field that's left has a parent that's left, so a walk from child to parent comes round.
+  var field = try rules.find_where(rule => not rule.required.is_within(cleared))
+  var walk = List<Int>()
+  for _ in rules {
+    walk.push(field)
+    field = rules[field].required.members().first_where(parent => not cleared.has(parent))
+      else panic("a field that's left has a parent that's left")
+    if walk.find(field) is some(start) { return walk[start..].reversed() }
+  }
+
+  panic("a walk as long as the number of fields repeats one")
+}
