@@ -118,3 +118,16 @@ fn Records.family_counts(self, field: Int, parents: [Int]) -> Map<(List<u32>, u3
 }
 
 fn Records.category(self, field: Int, code: u32) -> Text { @categories[field].key_at(code) }
+
+// The records by column. A row stands for all the records that are equal to it, and its weight is
+// their number. For each field and each of its categories, `fields` lists the rows that have it.
+internal data Columns { weights: List<Int>, fields: List<List<List<u32>>> }
+
+internal fn Records.columns(self) -> Columns {
+  var fields = @categories.map(categories => List.filled(categories.size, List<u32>()))
+  for row in 0..@counts.size {
+    for field, code in @counts.key_at(row) { fields[field][code].push(u32(row)) }
+  }
+
+  Columns { weights: @counts.values(), fields }
+}
