@@ -1,0 +1,96 @@
+// Scores each field's possible sets of parents, and discards those that a smaller set beats.
+
+import ./field_set { Field, FieldSet }
+import ./likelihood { Family, Likelihoods }
+import ./records { Columns }
+import ./score { Score }
+import ./settings { ParentRule }
+
+// The gain is how much better the field scores with these parents than with just its required ones.
+// Unlike the score itself, it stays small however large a table the required parents make.
+pub data Candidate { parents: FieldSet, gain: Score }
+
+// Returns each field's candidates, best first. `price` is the penalty for each free parameter.
+pub fn for_each_field(
+  columns: Columns,
+  rules: [ParentRule],
+  price: Score,
+) -> List<List<Candidate>> {
+  tariff = Tariff {
+    price,
+    record_count: columns.weights.sum(),
+    category_counts: columns.fields.map(categories => categories.size),
+  }
+
+  offers = List.filled_by(rules.size, child => tariff.offers(child, rules[child]))
+  var families = List<Family>()
+  for child, own in offers {
+    for offer in own { families.push(Family { child, parents: offer.parents }) }
+  }
+
+  likelihoods = Likelihoods.measure(columns, families)
+  List.filled_by(rules.size, child => {
+    discard_beaten(scored(child, rules[child].required, offers[child], likelihoods))
+  })
+}
+
+data Tariff { price: Score, record_count: Int, category_counts: List<Int> }
+
+// A set of parents, and how much more penalty it pays than the required ones alone.
+data Offer { parents: FieldSet, surcharge: Score }
+
+// Lists the sets that the rule allows, apart from those whose surcharge no data could repay. Adding
+// a parent never lowers the surcharge, so those sets' supersets needn't be looked at.
+fn Tariff.offers(self, child: Field, rule: ParentRule) -> List<Offer> {
+  var offers: List<Offer> = [Offer { parents: rule.required, surcharge: 0 }]
+  base = @family_penalty(child, rule.required) else return offers
+
+  // With no parents the log-likelihood is at least minus this, and with any it's at most 0.
+  most_repaid = score.ln(@category_counts[child]) * @record_count
+  for field in rule.permitted.members() {
+    if rule.required.has(field) { continue }
+    for at in 0..offers.size {
+      parents = offers[at].parents.plus(field)
+      if rule.allows(parents)
+          and @family_penalty(child, parents) is some(penalty)
+          and penalty - base < most_repaid {
+        offers.push(Offer { parents, surcharge: penalty - base })
+      }
+    }
+  }
+
+  offers
+}
+
+// Returns none if the penalty overflows. One more parent would then cost more than it could repay.
+fn Tariff.family_penalty(self, child: Field, parents: FieldSet) -> Score? {
+  var penalty = try @price.checked_mul(@category_counts[child] - 1)
+  for field, count in @category_counts {
+    if parents.has(field) { penalty = try penalty.checked_mul(count) }
+  }
+
+  penalty
+}
+
+fn scored(
+  child: Field,
+  required: FieldSet,
+  offers: [Offer],
+  likelihoods: Likelihoods,
+) -> List<Candidate> {
+  base = likelihoods.of_family(Family { child, parents: required })
+  offers.map(offer => Candidate {
+    parents: offer.parents,
+    gain: likelihoods.of_family(Family { child, parents: offer.parents }) - base - offer.surcharge,
+  })
+}
+
+// Keeps the candidates that score better than all their subsets, best first. A subset wins a tie.
+fn discard_beaten(candidates: [Candidate]) -> List<Candidate> {
+  var kept = List<Candidate>()
+  for candidate in candidates.sorted_by(each_one => (-each_one.gain, each_one.parents.bits)) {
+    if not kept.any(better => better.parents.is_within(candidate.parents)) { kept.push(candidate) }
+  }
+
+  kept
+}

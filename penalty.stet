@@ -1,0 +1,22 @@
+// What a network pays for its complexity.
+
+import ./score { Score }
+
+// The price of each free parameter, in units of log-likelihood. For BIC that's half the natural
+// logarithm of the number of records, and for AIC it's 1.
+pub type Penalty = bic | aic | per_parameter(F64)
+
+// Returns none for a price that's negative, not a number, or 2^63 or more.
+internal fn Penalty.price(self, record_count: Int) -> Score? {
+  require record_count >= 1
+
+  match self {
+    :bic => score.ln(record_count) / 2
+    :aic => score.one
+    :per_parameter(price) => if price >= 0.0 { score.from_float(price) } else { none }
+  }
+}
+
+expect Penalty.bic.price(49) == score.ln(7) and Penalty.aic.price(49) == score.one
+expect Penalty.per_parameter(0.5).price(49) == score.one / 2
+expect Penalty.per_parameter(each(-1e-300, F64.nan(), F64.infinity())).price(49) is none
