@@ -1,0 +1,79 @@
+// Finds the best loop-free choice of candidates, by dynamic programming over subsets of the fields.
+//
+// A network with no cycle has a field that's nobody's parent. So the best network on a set of
+// fields is, for one of them, the best network on the others plus that field's best parents among
+// them.
+
+import ./candidates { Candidate }
+import ./field_set { Field, FieldSet }
+import ./score { Score }
+import ./likelihood { Family }
+
+// The total of a set that lacks a required parent of one of its fields. A real total is never
+// negative, since the required parents alone gain 0.
+const impossible: Score = -1
+
+pub type Search {
+  // Each field's candidates, best first.
+  candidates: [List<Candidate>],
+  // For each set of fields, the best total gain of a network on just those.
+  totals: List<Score>,
+}
+
+pub fn Search.run(candidates: [List<Candidate>]) -> Search {
+  require candidates.size <= field_set.capacity
+
+  var search = Search { candidates, totals: List.filled(1 << candidates.size, impossible) }
+  search.totals[0] = 0
+  for bits in 1..search.totals.size {
+    set = FieldSet { bits: u32(bits) }
+    var best = impossible
+    for last in 0..candidates.size {
+      if not set.has(last) { continue }
+      others = set.minus(last)
+      before = search.totals[others.bits]
+      if before == impossible { continue }
+
+      // The first candidate that fits is the best one, and none is of use once they're too poor.
+      for candidate in candidates[last] {
+        if before + candidate.gain <= best { break }
+        if candidate.parents.is_within(others) { best = before + candidate.gain }
+      }
+    }
+
+    search.totals[bits] = best
+  }
+
+  search
+}
+
+// Returns a best network, with each field after its parents. The required links must have no cycle.
+pub fn Search.best_network(self) -> List<Family> {
+  var families = List<Family>(), left = @all_fields()
+  for _ in @candidates {
+    family = @best_endings(left).last() else panic("the required links have no cycle")
+    families.push(family)
+    left = left.minus(family.child)
+  }
+
+  families.reversed()
+}
+
+// Returns every family that can come last in a best network on this set.
+fn Search.best_endings(self, set: FieldSet) -> List<Family> {
+  var endings = List<Family>()
+  for child, own in @candidates {
+    others = set.minus(child)
+    before = @totals[others.bits]
+    if not set.has(child) or before == impossible { continue }
+    for candidate in reverse own {
+      if before + candidate.gain == @totals[set.bits] and candidate.parents.is_within(others) {
+        endings.push(Family { child, parents: candidate.parents })
+      }
+    }
+  }
+
+  endings
+}
+
+fn Search.all_fields(self) -> FieldSet { FieldSet.matching(@candidates.size, _ => true) }
