@@ -2,17 +2,72 @@
 
 pub module
 
-import ./records
-import ./settings
+import ./candidates
 import ./field_set
-
-pub type FieldCount = field_set.FieldCount
+import ./likelihood { Family, Likelihoods }
+import ./penalty
+import ./records { Columns }
+import ./score
+import ./search { Search }
+import ./settings
 
 pub type Records = records.Records
 pub type RecordsError = records.RecordsError
 pub type WrongSize = records.WrongSize
 pub type CountTable = records.CountTable
 pub type Cell = records.Cell
+
 pub type Settings = settings.Settings
 pub type Link = settings.Link
+pub type Penalty = penalty.Penalty
+pub type FieldCount = field_set.FieldCount
 pub type Problem = settings.Problem
+
+pub type Network {
+  // One table for each field, which comes after its parents' tables.
+  pub readonly tables: List<CountTable>,
+  // The natural logarithm of the records' likelihood, less the penalty. Higher is better.
+  pub readonly score: F64,
+}
+
+// Returns a network with the best score of all those that the settings allow.
+pub fn learn(records: Records, settings: Settings) -> Network fails Problem {
+  rules = settings.parent_rules(records.fields)
+  if records.size == 0 { fail :no_records }
+  price = settings.penalty.price(records.size) else fail :invalid_penalty
+
+  columns = records.columns()
+  choices = candidates.for_each_field(columns, rules, price)
+  families = Search.run(choices).best_network()
+  Network {
+    tables: families.map(family => records.count_table(family.child, family.parents.members())),
+    score: total_score(columns, families, price),
+  }
+}
+
+// The number of parameters is a float here, since required parents can push it past any integer.
+fn total_score(columns: Columns, families: [Family], price: score.Score) -> F64 {
+  likelihoods = Likelihoods.measure(columns, families)
+  parameters = families.sum(family => {
+    var count = F64(columns.fields[family.child].size - 1)
+    for parent in family.parents.members() { count *= F64(columns.fields[parent].size) }
+    count
+  })
+
+  fit = families.sum(family => likelihoods.of_family(family))
+  score.to_float(fit) - score.to_float(price) * parameters
+}
+
+// Returns every link, in the order of the tables.
+pub fn Network.links(self) -> List<Link> {
+  @tables.flat_map(counts => counts.parents.map(from => Link { from, to: counts.field }))
+}
+
+pub fn Network.has_link(self, from: Str, to: Str) -> Bool {
+  @tables.any(counts => counts.field == to and counts.parents.any(parent => parent == from))
+}
+
+// Returns a field's count table, which also names its parents.
+pub fn Network.table_of(self, field: Str) -> read CountTable? {
+  @tables.first_where(counts => counts.field == field)
+}

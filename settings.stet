@@ -1,6 +1,7 @@
 // What the user asks of a network, and what that allows as each field's parents.
 
 import ./field_set { Field, FieldCount, FieldSet }
+import ./penalty { Penalty }
 
 // `from` is a parent of `to`.
 pub data Link { from: Text, to: Text }
@@ -17,6 +18,7 @@ pub data Settings {
   required: List<Link> = [],
   // Each forbids one direction. To keep two fields apart, forbid both.
   forbidden: List<Link> = [],
+  penalty: Penalty = :bic,
   // The search takes 17 bytes for each subset of the fields, which is 285 MB at 24 fields. This
   // limit keeps a wide table from using up the machine's memory by surprise.
   max_fields: FieldCount = 24,
@@ -27,6 +29,8 @@ pub fn Settings.parent_limit(self, field: Str) -> Size {
 }
 
 pub type Problem =
+  | no_records
+  | invalid_penalty
   | too_many_fields(Size)
   | unknown_field(Text)
   | required_and_forbidden(Link)
@@ -37,6 +41,8 @@ pub type Problem =
 pub Problem is Shown {
   fn text(self) -> Text {
     match self {
+      :no_records => "there are no records to learn from"
+      :invalid_penalty => "the penalty has to be at least 0, and below 2^63"
       :too_many_fields(count) => "there are {count} fields, which is more than max_fields"
       :unknown_field(name) => "no field is named {name}"
       :required_and_forbidden(link) => "{link} is both required and forbidden"

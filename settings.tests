@@ -55,6 +55,8 @@ test "a table that's wider than max_fields is refused" {
 
 test "each problem says what's wrong" {
   (problem, message) = each(
+    (Problem.no_records, "there are no records to learn from"),
+    (Problem.invalid_penalty, "the penalty has to be at least 0, and below 2^63"),
     (Problem.too_many_fields(25), "there are 25 fields, which is more than max_fields"),
     (Problem.unknown_field("x"), "no field is named x"),
     (Problem.required_and_forbidden(link("a", "b")), "a -> b is both required and forbidden"),

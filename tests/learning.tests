@@ -1,0 +1,79 @@
+import depends { Records, Settings, learn }
+import ./helpers { chain, collider, link, records_of }
+
+test "a field that only bears on another through a third isn't linked to it" {
+  network = learn(chain(), Settings { max_parents: each(1, 2, 99) })
+  expect network.links() == [link("a", "b"), link("b", "c")]
+  expect network.has_link("a", "b") and not network.has_link("b", "a")
+  expect network.table_of("c")?.count("1", given: ["0"]) == 10
+  expect network.table_of("d") is none
+
+  fit = 200.0 * (F64(0.5).ln() + 2.0 * (0.9 * F64(0.9).ln() + 0.1 * F64(0.1).ln()))
+  expect (network.score - (fit - 5.0 * F64(200).ln() / 2.0)).abs() < 1e-9
+}
+
+test "two causes of one effect both point at it" {
+  expect learn(collider(), Settings { max_parents: 2 }).links() == [link("a", "c"), link("b", "c")]
+}
+
+test "parents that only matter together are found" {
+  either = records_of("abc", [("000", 20), ("011", 20), ("101", 20), ("110", 20)])
+  expect learn(either, Settings { max_parents: 2 }).links() == [link("a", "c"), link("b", "c")]
+  expect learn(either, Settings { max_parents: 1 }).links() == []
+}
+
+test "a required link stays, though the data is against it" {
+  network = learn(collider(), Settings { max_parents: 2, required: [link("b", "a")] })
+  expect network.has_link("b", "a")
+  expect network.score < learn(collider(), Settings { max_parents: 2 }).score
+}
+
+test "a link that's forbidden one way may be used the other way" {
+  network = learn(chain(), Settings { max_parents: 2, forbidden: [link("a", "b")] })
+  expect network.links() == [link("b", "a"), link("b", "c")]
+}
+
+test "a field's own limit replaces the general one, whether it's higher or lower" {
+  higher = Settings { max_parents: 0, parent_limits: Map.of_pairs([("c", 2)]) }
+  expect learn(collider(), higher).links() == [link("a", "c"), link("b", "c")]
+
+  lower = Settings { max_parents: 2, parent_limits: Map.of_pairs([("c", 0)]) }
+  expect learn(chain(), lower).links() == [link("c", "b"), link("b", "a")]
+}
+
+test "a higher penalty buys fewer links" {
+  weak = records_of("ab", [("00", 29), ("01", 21), ("10", 21), ("11", 29)])
+  expect learn(weak, Settings { max_parents: 1, penalty: :aic }).links() == [link("a", "b")]
+  expect learn(weak, Settings { max_parents: 1, penalty: :bic }).links() == []
+  expect learn(chain(), Settings { max_parents: 2, penalty: :per_parameter(9e18) }).links() == []
+}
+
+test "even with no penalty, a parent that adds nothing is dropped" {
+  rows = [("00x", 15), ("01x", 39), ("10x", 35), ("11x", 91)]
+  free = Settings { max_parents: 2, penalty: :per_parameter(0.0) }
+  expect learn(records_of("abc", rows), free).links() == []
+}
+
+test "one record, or no fields, gives a network with no links" {
+  network = learn(each(records_of("ab", [("xy", 1)]), records_of("", [("", 3)])), Settings {
+    max_parents: 2,
+  })
+
+  expect network.links() == [] and network.score == 0.0
+}
+
+test "there has to be a record, and a penalty that makes sense" {
+  expect learn(records_of("ab", []), Settings { max_parents: 1 }) fails :no_records
+  settings = Settings { max_parents: 1, penalty: :per_parameter(each(-1.0, F64.nan(), 1e19)) }
+  expect learn(chain(), settings) fails :invalid_penalty
+}
+
+test "required parents may have more combinations than any integer holds" {
+  fields = List.filled_by(12, field => "f{field}")
+  records = Records.of(fields, List.filled_by(500, row => List.filled(12, "{row}")))
+  required = fields[1..].map(field => link(field, "f0"))
+  network = learn(records, Settings { max_parents: 11, required })
+  expect network.links() == required
+  expect network.tables.all(counts => counts.total() == 500)
+  expect network.score.is_finite() and network.score < -1e32
+}
