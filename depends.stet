@@ -3,7 +3,7 @@
 pub module
 
 import ./candidates
-import ./field_set
+import ./field_set { FieldSet }
 import ./likelihood { Family, Likelihoods }
 import ./penalty
 import ./records { Columns }
@@ -26,6 +26,9 @@ pub type Problem = settings.Problem
 pub type Network {
   // One table for each field, which comes after its parents' tables.
   pub readonly tables: List<CountTable>,
+  // The links whose direction the data can't settle. For each, there's another answer that scores
+  // just as well and has it reversed. They can't always all be reversed at once.
+  pub readonly unsettled: List<Link>,
   // The natural logarithm of the records' likelihood, less the penalty. Higher is better.
   pub readonly score: F64,
 }
@@ -38,11 +41,21 @@ pub fn learn(records: Records, settings: Settings) -> Network fails Problem {
 
   columns = records.columns()
   choices = candidates.for_each_field(columns, rules, price)
-  families = Search.run(choices).best_network()
+  search = Search.run(choices)
+  families = search.best_network()
   Network {
     tables: families.map(family => records.count_table(family.child, family.parents.members())),
+    unsettled: unsettled_links(records.fields, families, search.possible_parents()),
     score: total_score(columns, families, price),
   }
+}
+
+fn unsettled_links(fields: [Text], families: [Family], possible_parents: [FieldSet]) -> List<Link> {
+  families.flat_map(family => {
+    reversible =
+      family.parents.members().filter(parent => possible_parents[parent].has(family.child))
+    reversible.map(parent => Link { from: fields[parent], to: fields[family.child] })
+  })
 }
 
 // The number of parameters is a float here, since required parents can push it past any integer.

@@ -59,6 +59,24 @@ pub fn Search.best_network(self) -> List<Family> {
   families.reversed()
 }
 
+// Returns, for each field, every field that's its parent in at least one of the best networks. It
+// retraces all the ways to the best total, where `best_network` follows one.
+pub fn Search.possible_parents(self) -> List<FieldSet> {
+  var possible = List.filled(@candidates.size, FieldSet {})
+  var is_reached = List.filled(@totals.size, false)
+  is_reached[@all_fields().bits] = true
+  for bits in reverse 0..@totals.size {
+    if not is_reached[bits] { continue }
+    set = FieldSet { bits: u32(bits) }
+    for family in @best_endings(set) {
+      possible[family.child].bits |= family.parents.bits
+      is_reached[set.minus(family.child).bits] = true
+    }
+  }
+
+  possible
+}
+
 // Returns every family that can come last in a best network on this set.
 fn Search.best_endings(self, set: FieldSet) -> List<Family> {
   var endings = List<Family>()

@@ -151,6 +151,13 @@ fn check_against_model(case: Case) {
   expect (network.score - best).abs() < tolerance
   expect model.needs_every_link(network.links())
   check_tables(case, network)
+
+  answers = allowed.filter(links => {
+    model.score(links) > best - tolerance and model.needs_every_link(links)
+  })
+
+  expect network.unsettled
+    == network.links().filter(one => answers.any(links => links.has(link(one.to, one.from))))
 }
 
 test "the network is as good as any that a plain search finds" (seed: Int) {
