@@ -1,0 +1,37 @@
+// Learns known networks from a long table and from a wide one.
+
+import depends { Records, Settings }
+import random
+
+// From the third on, a field usually has the higher of two earlier fields' values.
+fn true_parents(field: Int) -> List<Int> {
+  if field < 2 { [] } else { [(field - 1) / 2, field - 1] }
+}
+
+fn check_recovery(field_count: Int, record_count: Int) {
+  fields = List.filled_by(field_count, field => "f{field}")
+  var records = Records.new(fields), rng = random.new(1)
+  for _ in 0..record_count {
+    var values = List<Int>()
+    for field in 0..field_count {
+      highest = true_parents(field).map(parent => values[parent]).max()
+      values.push(if highest is some(value) and rng.chance(0.6) { value } else { rng.below(3) })
+    }
+
+    records.add(values.map(value => "{value}"))
+  }
+
+  network = depends.learn(records, Settings { max_parents: 3 })
+  for field, name in fields {
+    counts = network.table_of(name) else panic("{name} has no table")
+    if counts.total() != record_count { panic("{name}'s table adds up to {counts.total()}") }
+    if counts.parents != true_parents(field).map(parent => fields[parent]) {
+      panic("{name} has the parents {counts.parents}")
+    }
+  }
+}
+
+fn main() {
+  check_recovery(12, 1_000_000)
+  check_recovery(24, 10_000)
+}
