@@ -16,6 +16,13 @@ pub fn for_each_field(
   rules: [ParentRule],
   price: Score,
 ) -> List<List<Candidate>> {
+  claim result.size == rules.size
+  claim every child, own in result {
+    if rules[child].allows(rules[child].required) {
+      every candidate in own { rules[child].allows(candidate.parents) }
+    }
+  }
+
   tariff = Tariff {
     price,
     record_count: columns.weights.sum(),
@@ -42,6 +49,8 @@ data Offer { parents: FieldSet, surcharge: Score }
 // Lists the sets that the rule allows, apart from those whose surcharge no data could repay. Adding
 // a parent never lowers the surcharge, so those sets' supersets needn't be looked at.
 fn Tariff.offers(self, child: Field, rule: ParentRule) -> List<Offer> {
+  claim every offer in result { offer.parents == rule.required or rule.allows(offer.parents) }
+
   var offers: List<Offer> = [Offer { parents: rule.required, surcharge: 0 }]
   base = @family_penalty(child, rule.required) else return offers
 
@@ -78,6 +87,9 @@ fn scored(
   offers: [Offer],
   likelihoods: Likelihoods,
 ) -> List<Candidate> {
+  claim result.size == offers.size
+  claim every at, candidate in result { candidate.parents == offers[at].parents }
+
   base = likelihoods.of_family(Family { child, parents: required })
   offers.map(offer => Candidate {
     parents: offer.parents,
@@ -87,10 +99,45 @@ fn scored(
 
 // Keeps the candidates that score better than all their subsets, best first. A subset wins a tie.
 fn discard_beaten(candidates: [Candidate]) -> List<Candidate> {
+  claim every candidate in result { candidates.has(candidate) }
+
+  // Dropping parents from a set that's kept always worsens the score.
+  claim every candidate in result {
+    every other in candidates {
+      if other.parents != candidate.parents and other.parents.is_within(candidate.parents) {
+        other.gain < candidate.gain
+      }
+    }
+  }
+
+  // Nothing is lost: wherever a discarded set could be used, one that's kept does as well.
+  claim every other in candidates { is_covered(other, result) }
+
+  ranked = candidates.sorted_by(candidate => (-candidate.gain, candidate.parents.bits))
   var kept = List<Candidate>()
-  for candidate in candidates.sorted_by(each_one => (-each_one.gain, each_one.parents.bits)) {
+  for at, candidate in ranked {
+    invariant every one in kept { ranked[..at].has(one) }
+    invariant every one in kept {
+      every later in ranked[at..] { one.gain >= later.gain }
+    }
+
+    invariant every i in 0..at { is_covered(ranked[i], kept) }
+    invariant every one in kept {
+      every other in ranked {
+        if other.parents != one.parents and other.parents.is_within(one.parents) {
+          other.gain < one.gain
+        }
+      }
+    }
+
     if not kept.any(better => better.parents.is_within(candidate.parents)) { kept.push(candidate) }
   }
 
   kept
+}
+
+spec fn is_covered(candidate: Candidate, kept: [Candidate]) -> Bool {
+  any one in kept {
+    one.parents.is_within(candidate.parents) and one.gain >= candidate.gain
+  }
 }

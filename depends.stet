@@ -9,7 +9,7 @@ import ./penalty
 import ./records { Columns }
 import ./score
 import ./search { Search }
-import ./settings
+import ./settings { ParentRule }
 
 pub type Records = records.Records
 pub type RecordsError = records.RecordsError
@@ -32,9 +32,32 @@ pub type Network {
   // The natural logarithm of the records' likelihood, less the penalty. Higher is better.
   pub readonly score: F64,
 }
+  claim is_parents_first(@tables)
 
 // Returns a network with the best score of all those that the settings allow.
 pub fn learn(records: Records, settings: Settings) -> Network fails Problem {
+  claim if succeeds {
+    every field in records.fields {
+      any counts in result.tables { counts.field == field }
+    }
+  }
+
+  claim if succeeds {
+    every link in settings.required { result.has_link(link.from, link.to) }
+  }
+
+  claim if succeeds {
+    every link in settings.forbidden { not result.has_link(link.from, link.to) }
+  }
+
+  claim if succeeds {
+    every counts in result.tables { counts.parents.size <= settings.parent_limit(counts.field) }
+  }
+
+  claim if succeeds {
+    every counts in result.tables { counts.cells.sum(cell => cell.count) == records.size }
+  }
+
   rules = settings.parent_rules(records.fields)
   if records.size == 0 { fail :no_records }
   price = settings.penalty.price(records.size) else fail :invalid_penalty
@@ -43,11 +66,40 @@ pub fn learn(records: Records, settings: Settings) -> Network fails Problem {
   choices = candidates.for_each_field(columns, rules, price)
   search = Search.run(choices)
   families = search.best_network()
+  prove every family in families {
+    family.child < rules.size and rules[family.child].allows(family.parents)
+  }
+
+  tables = count_tables(records, families)
+  prove every at, counts in tables { follows(counts, settings) } by {
+    rule_carries_over(counts, families[at], rules[families[at].child], settings, records.fields)
+  }
+
+  prove every field in records.fields {
+    any counts in tables { counts.field == field }
+  }
+
   Network {
-    tables: families.map(family => records.count_table(family.child, family.parents.members())),
+    tables,
     unsettled: unsettled_links(records.fields, families, search.possible_parents()),
     score: total_score(columns, families, price),
   }
+}
+
+fn count_tables(records: Records, families: [Family]) -> List<CountTable> {
+  claim result.size == families.size
+  claim every at, counts in result { is_named_for(counts, families[at], records.fields) }
+  claim every counts in result { counts.cells.sum(cell => cell.count) == records.size }
+  claim if search.is_arranged(families) { is_parents_first(result) }
+
+  families.map(family => count_table(records, family))
+}
+
+fn count_table(records: Records, family: Family) -> CountTable {
+  claim is_named_for(result, family, records.fields)
+  claim result.cells.sum(cell => cell.count) == records.size
+
+  records.count_table(family.child, family.parents.members())
 }
 
 fn unsettled_links(fields: [Text], families: [Family], possible_parents: [FieldSet]) -> List<Link> {
@@ -73,14 +125,73 @@ fn total_score(columns: Columns, families: [Family], price: score.Score) -> F64 
 
 // Returns every link, in the order of the tables.
 pub fn Network.links(self) -> List<Link> {
+  claim every link in result { @has_link(link.from, link.to) }
+  claim every counts in @tables {
+    every from in counts.parents { result.has(Link { from, to: counts.field }) }
+  }
+
   @tables.flat_map(counts => counts.parents.map(from => Link { from, to: counts.field }))
 }
 
 pub fn Network.has_link(self, from: Str, to: Str) -> Bool {
-  @tables.any(counts => counts.field == to and counts.parents.any(parent => parent == from))
+  claim result == any counts in @tables { counts.field == to and counts.parents.has(from) }
+
+  @tables.any(counts => counts.field == to and counts.parents.has(from))
 }
 
 // Returns a field's count table, which also names its parents.
 pub fn Network.table_of(self, field: Str) -> read CountTable? {
   @tables.first_where(counts => counts.field == field)
+}
+
+// No field has two tables, and each parent's table comes before its child's.
+pub spec fn is_parents_first(tables: [CountTable]) -> Bool {
+  (every j in 0..tables.size {
+    every i in 0..j { tables[i].field != tables[j].field }
+  })
+    and every at, counts in tables {
+      every parent in counts.parents {
+        any i in 0..at { tables[i].field == parent }
+      }
+    }
+}
+
+// The table has the family's names.
+spec fn is_named_for(counts: CountTable, family: Family, fields: [Text]) -> Bool {
+  family.child < fields.size
+    and counts.field == fields[family.child]
+    and counts.parents.size == family.parents.size()
+    and (every name in counts.parents {
+      any parent in 0..min(fields.size, field_set.capacity) {
+        family.parents.has(parent) and fields[parent] == name
+      }
+    })
+    and every parent in 0..field_set.capacity {
+      if family.parents.has(parent) { parent < fields.size and counts.parents.has(fields[parent]) }
+    }
+}
+
+spec fn follows(counts: CountTable, settings: Settings) -> Bool {
+  counts.parents.size <= settings.parent_limit(counts.field)
+    and (every link in settings.required {
+      link.to != counts.field or counts.parents.has(link.from)
+    })
+    and every link in settings.forbidden {
+      link.to != counts.field or not counts.parents.has(link.from)
+    }
+}
+
+// A rule speaks of positions, and the settings speak of names.
+proof fn rule_carries_over(
+  counts: CountTable,
+  family: Family,
+  rule: ParentRule,
+  settings: Settings,
+  fields: [Text],
+) {
+  require fields.size <= field_set.capacity
+  require is_named_for(counts, family, fields), rule.allows(family.parents)
+  require settings.is_rule_for(fields, counts.field, rule)
+  require every link in settings.required { fields.has(link.from) }
+  claim follows(counts, settings)
 }

@@ -40,6 +40,7 @@ pub fn FieldSet.minus(self, field: Field) -> FieldSet {
 
 pub fn FieldSet.is_within(self, outer: FieldSet) -> Bool {
   claim result == every field in 0..capacity { not @has(field) or outer.has(field) }
+  claim if result { @bits <= outer.bits }
 
   @bits & ~outer.bits == 0
 }

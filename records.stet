@@ -10,6 +10,7 @@ pub type Records {
 }
   claim @size == @counts.values().sum()
   claim every _, count in @counts { count > 0 }
+  claim @categories.size == @fields.size
   claim every j in 0..@fields.size {
     every i in 0..j { @fields[i] != @fields[j] }
   }
@@ -90,6 +91,11 @@ pub fn Records.add(edit self, record: [Text]) fails RecordsError {
 
 internal fn Records.count_table(self, field: Int, parents: [Int]) -> CountTable {
   claim result.cells.sum(cell => cell.count) == @size
+  claim 0 <= field < @fields.size and result.field == @fields[field]
+  claim result.parents.size == parents.size
+  claim every at, parent in parents {
+    0 <= parent < @fields.size and result.parents[at] == @fields[parent]
+  }
 
   var cells = @family_counts(field, parents).entry_list().map(entry => Cell {
     given: List.filled_by(parents.size, at => @category(parents[at], entry.key.0[at])),

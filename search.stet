@@ -15,13 +15,14 @@ const impossible: Score = -1
 
 pub type Search {
   // Each field's candidates, best first.
-  candidates: [List<Candidate>],
+  pub readonly candidates: [List<Candidate>],
   // For each set of fields, the best total gain of a network on just those.
   totals: List<Score>,
 }
 
 pub fn Search.run(candidates: [List<Candidate>]) -> Search {
   require candidates.size <= field_set.capacity
+  claim result.candidates == candidates
 
   var search = Search { candidates, totals: List.filled(1 << candidates.size, impossible) }
   search.totals[0] = 0
@@ -49,14 +50,42 @@ pub fn Search.run(candidates: [List<Candidate>]) -> Search {
 
 // Returns a best network, with each field after its parents. The required links must have no cycle.
 pub fn Search.best_network(self) -> List<Family> {
+  claim every family in result { is_candidate(family, @candidates) }
+  claim every field in 0..@candidates.size {
+    any family in result { family.child == field }
+  }
+
+  claim is_arranged(result)
+
+  // This is built from the end, and `left` has the fields that will come before all of it.
   var families = List<Family>(), left = @all_fields()
-  for _ in @candidates {
+  while left != FieldSet {} {
+    invariant every family in families { is_candidate(family, @candidates) }
+    invariant every field in 0..@candidates.size {
+      left.has(field) or any family in families { family.child == field }
+    }
+
+    invariant every family in families { not left.has(family.child) }
+    invariant every j in 0..families.size {
+      every i in 0..j { families[i].child != families[j].child }
+    }
+
+    invariant every at, family in families {
+      every parent in 0..field_set.capacity {
+        if family.parents.has(parent) {
+          left.has(parent) or any i in 0..at { families[i].child == parent }
+        }
+      }
+    }
+
+    decreases left.bits
+
     family = @best_endings(left).last() else panic("the required links have no cycle")
-    families.push(family)
+    families.insert(0, family)
     left = left.minus(family.child)
   }
 
-  families.reversed()
+  families
 }
 
 // Returns, for each field, every field that's its parent in at least one of the best networks. It
@@ -79,6 +108,12 @@ pub fn Search.possible_parents(self) -> List<FieldSet> {
 
 // Returns every family that can come last in a best network on this set.
 fn Search.best_endings(self, set: FieldSet) -> List<Family> {
+  claim every family in result {
+    is_candidate(family, @candidates)
+      and set.has(family.child)
+      and family.parents.is_within(set.minus(family.child))
+  }
+
   var endings = List<Family>()
   for child, own in @candidates {
     others = set.minus(child)
@@ -95,3 +130,22 @@ fn Search.best_endings(self, set: FieldSet) -> List<Family> {
 }
 
 fn Search.all_fields(self) -> FieldSet { FieldSet.matching(@candidates.size, _ => true) }
+
+pub spec fn is_candidate(family: Family, candidates: [List<Candidate>]) -> Bool {
+  family.child < candidates.size
+    and any candidate in candidates[family.child] { candidate.parents == family.parents }
+}
+
+// No field comes twice, and each comes after all its parents.
+pub spec fn is_arranged(families: [Family]) -> Bool {
+  (every j in 0..families.size {
+    every i in 0..j { families[i].child != families[j].child }
+  })
+    and every at, family in families {
+      every parent in 0..field_set.capacity {
+        if family.parents.has(parent) {
+          any i in 0..at { families[i].child == parent }
+        }
+      }
+    }
+}

@@ -61,10 +61,28 @@ pub fn ParentRule.allows(self, parents: FieldSet) -> Bool {
 
 // Returns a rule for each field. It fails unless some network can keep them all.
 internal fn Settings.parent_rules(self, fields: [Text]) -> List<ParentRule> fails Problem {
+  claim if succeeds {
+    result.size == fields.size and fields.size <= field_set.capacity
+  }
+
+  claim if succeeds {
+    every link in @required { fields.has(link.from) and fields.has(link.to) }
+  }
+
+  claim if succeeds {
+    every child, rule in result {
+      @is_rule_for(fields, fields[child], rule) and rule.allows(rule.required)
+    }
+  }
+
   if fields.size > @max_fields { fail :too_many_fields(fields.size) }
   @check_names(fields)
   if @required.first_where(link => @forbidden.has(link)) is some(link) {
     fail :required_and_forbidden(link)
+  }
+
+  if @required.first_where(link => link.from == link.to) is some(link) {
+    fail :required_cycle([link.from])
   }
 
   rules = fields.map(child => @parent_rule(fields, child))
@@ -96,12 +114,28 @@ fn check_name(name: Text, fields: [Text]) fails Problem {
 }
 
 fn Settings.parent_rule(self, fields: [Text], child: Text) -> ParentRule {
+  require fields.size <= field_set.capacity
+  claim @is_rule_for(fields, child, result)
+
   ParentRule {
     required: linked_to(child, @required, fields),
     permitted: FieldSet.matching(fields.size, field => {
       fields[field] != child and not @forbidden.has(Link { from: fields[field], to: child })
     }),
     limit: @parent_limit(child),
+  }
+}
+
+internal spec fn Settings.is_rule_for(self, fields: [Text], child: Text, rule: ParentRule) -> Bool {
+  rule.limit == @parent_limit(child) and every field in 0..field_set.capacity {
+    if field < fields.size {
+      rule.required.has(field) == @required.has(Link { from: fields[field], to: child })
+        and rule.permitted.has(field)
+          == (fields[field] != child
+            and not @forbidden.has(Link { from: fields[field], to: child }))
+    } else {
+      not rule.required.has(field) and not rule.permitted.has(field)
+    }
   }
 }
 
