@@ -1,0 +1,33 @@
+// What follows from a Network's claim, in the words of someone who uses its links.
+
+import ./depends { Network }
+
+// Following links never leads back to where it began.
+pub proof fn has_no_cycle(network: Network, walk: [Text]) {
+  require walk.size >= 2, is_walk(network, walk)
+  claim walk[0] != walk[walk.size - 1]
+
+  walk_moves_on(network, walk, walk.size - 1)
+}
+
+pub spec fn is_walk(network: Network, walk: [Text]) -> Bool {
+  every step in 1..walk.size { network.has_link(walk[step - 1], walk[step]) }
+}
+
+proof fn walk_moves_on(network: Network, walk: [Text], steps: Int) {
+  require 1 <= steps < walk.size, is_walk(network, walk)
+  claim position(network, walk[0]) < position(network, walk[steps])
+  decreases steps
+
+  link_moves_on(network, walk[steps - 1], walk[steps])
+  if steps > 1 { walk_moves_on(network, walk, steps - 1) }
+}
+
+proof fn link_moves_on(network: Network, from: Text, to: Text) {
+  require network.has_link(from, to)
+  claim position(network, from) < position(network, to)
+}
+
+spec fn position(network: Network, field: Text) -> Int {
+  network.tables.find_where(counts => counts.field == field) else network.tables.size
+}
