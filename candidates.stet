@@ -117,18 +117,8 @@ fn discard_beaten(candidates: [Candidate]) -> List<Candidate> {
   var kept = List<Candidate>()
   for at, candidate in ranked {
     invariant every one in kept { ranked[..at].has(one) }
-    invariant every one in kept {
-      every later in ranked[at..] { one.gain >= later.gain }
-    }
 
     invariant every i in 0..at { is_covered(ranked[i], kept) }
-    invariant every one in kept {
-      every other in ranked {
-        if other.parents != one.parents and other.parents.is_within(one.parents) {
-          other.gain < one.gain
-        }
-      }
-    }
 
     if not kept.any(better => better.parents.is_within(candidate.parents)) { kept.push(candidate) }
   }

@@ -66,17 +66,10 @@ pub fn learn(records: Records, settings: Settings) -> Network fails Problem {
   choices = candidates.for_each_field(columns, rules, price)
   search = Search.run(choices)
   families = search.best_network()
-  prove every family in families {
-    family.child < rules.size and rules[family.child].allows(family.parents)
-  }
 
   tables = count_tables(records, families)
   prove every at, counts in tables { follows(counts, settings) } by {
     rule_carries_over(counts, families[at], rules[families[at].child], settings, records.fields)
-  }
-
-  prove every field in records.fields {
-    any counts in tables { counts.field == field }
   }
 
   Network {

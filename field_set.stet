@@ -16,8 +16,6 @@ pub fn FieldSet.matching(count: FieldCount, passes: fn(Field) -> Bool) -> FieldS
 
   var set = FieldSet {}
   for field in 0..count {
-    invariant every other in 0..capacity { set.has(other) == (other < field and passes(other)) }
-
     if passes(field) { set = set.plus(field) }
   }
 

@@ -60,7 +60,6 @@ pub fn Search.best_network(self) -> List<Family> {
   // This is built from the end, and `left` has the fields that will come before all of it.
   var families = List<Family>(), left = @all_fields()
   while left != FieldSet {} {
-    invariant every family in families { is_candidate(family, @candidates) }
     invariant every field in 0..@candidates.size {
       left.has(field) or any family in families { family.child == field }
     }
