@@ -2,6 +2,8 @@
 
 pub module
 
+part proofs/naming
+
 import ./candidates
 import ./field_set { FieldSet }
 import ./likelihood { Family, Likelihoods }
@@ -34,7 +36,8 @@ pub type Network {
 }
   claim is_parents_first(@tables)
 
-// Returns a network with the best score of all those that the settings allow.
+// Returns a network with the best score of all those that the settings allow. It fails if there
+// are no records, or if the settings don't fit the fields or contradict each other.
 pub fn learn(records: Records, settings: Settings) -> Network fails Problem {
   claim if succeeds {
     every field in records.fields {
@@ -51,7 +54,9 @@ pub fn learn(records: Records, settings: Settings) -> Network fails Problem {
   }
 
   claim if succeeds {
-    every counts in result.tables { counts.parents.size <= settings.parent_limit(counts.field) }
+    every counts in result.tables {
+      counts.parents.size <= (settings.parent_limits.get(counts.field) else settings.max_parents)
+    }
   }
 
   claim if succeeds {
@@ -147,44 +152,4 @@ pub spec fn is_parents_first(tables: [CountTable]) -> Bool {
         any i in 0..at { tables[i].field == parent }
       }
     }
-}
-
-// The table has the family's names.
-spec fn is_named_for(counts: CountTable, family: Family, fields: [Text]) -> Bool {
-  family.child < fields.size
-    and counts.field == fields[family.child]
-    and counts.parents.size == family.parents.size()
-    and (every name in counts.parents {
-      any parent in 0..min(fields.size, field_set.capacity) {
-        family.parents.has(parent) and fields[parent] == name
-      }
-    })
-    and every parent in 0..field_set.capacity {
-      if family.parents.has(parent) { parent < fields.size and counts.parents.has(fields[parent]) }
-    }
-}
-
-spec fn follows(counts: CountTable, settings: Settings) -> Bool {
-  counts.parents.size <= settings.parent_limit(counts.field)
-    and (every link in settings.required {
-      link.to != counts.field or counts.parents.has(link.from)
-    })
-    and every link in settings.forbidden {
-      link.to != counts.field or not counts.parents.has(link.from)
-    }
-}
-
-// A rule speaks of positions, and the settings speak of names.
-proof fn rule_carries_over(
-  counts: CountTable,
-  family: Family,
-  rule: ParentRule,
-  settings: Settings,
-  fields: [Text],
-) {
-  require fields.size <= field_set.capacity
-  require is_named_for(counts, family, fields), rule.allows(family.parents)
-  require settings.is_rule_for(fields, counts.field, rule)
-  require every link in settings.required { fields.has(link.from) }
-  claim follows(counts, settings)
 }
