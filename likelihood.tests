@@ -1,4 +1,3 @@
-import arrays
 import ./records { Records }
 
 fn records_of(rows: [[Int; 4]]) -> Records {
@@ -24,7 +23,7 @@ test "a family's likelihood is the plain one, whatever is measured with it" (
   rest: List<[Digit; 4]>,
   asked: List<(Digit, List<Digit>)>,
 ) {
-  rows = ([first].list() + rest).map(row => arrays.map(row, value => Int(value)))
+  rows = ([first].list() + rest).map(row => [Int(row[0]), row[1], row[2], row[3]])
   families = asked.map(((child, others)) => {
     family(child, others.map(other => Int(other)).filter(other => other != child))
   })
