@@ -1,6 +1,6 @@
-// Learns known networks from a long table and from a wide one.
+// Learns known networks from a long table and from wide ones.
 
-import depends { Records, Settings }
+import depends { Link, Records, Settings }
 import random
 
 // From the third on, a field usually has the higher of two earlier fields' values.
@@ -31,7 +31,28 @@ fn check_recovery(field_count: Int, record_count: Int) {
   }
 }
 
+// Each field usually copies the one before it. Such a chain could run either way, unless the
+// direction of an earlier link is known.
+fn check_chain(field_count: Int, known: Int) {
+  fields = List.filled_by(field_count, field => "f{field}")
+  var records = Records.new(fields), rng = random.new(2)
+  for _ in 0..5_000 {
+    var values: List<Int> = [rng.below(2)]
+    for at in 1..field_count {
+      values.push(if rng.chance(0.7) { values[at - 1] } else { rng.below(2) })
+    }
+
+    records.add(values.map(value => "{value}"))
+  }
+
+  chain = List.filled_by(field_count - 1, at => Link { from: fields[at], to: fields[at + 1] })
+  network = depends.learn(records, Settings { max_parents: 2, required: [chain[known]] })
+  if network.links() != chain { panic("the chain has the links {network.links()}") }
+  if network.unsettled != chain[..known] { panic("the chain leaves {network.unsettled} unsettled") }
+}
+
 fn main() {
   check_recovery(12, 1_000_000)
   check_recovery(24, 10_000)
+  check_chain(22, 19)
 }

@@ -1,4 +1,4 @@
-import depends { Records, Settings, learn }
+import depends { Problem, Records, Settings, learn }
 import ./helpers { chain, collider, link, records_of }
 
 test "a field that only bears on another through a third isn't linked to it" {
@@ -76,4 +76,23 @@ test "required parents may have more combinations than any integer holds" {
   expect network.links() == required
   expect network.tables.all(counts => counts.total() == 500)
   expect network.score.is_finite() and network.score < -1e32
+}
+
+// The last field is the parity of five others, so no smaller set of them says anything about it.
+test "a field gets as many parents as it needs, up to its limit" {
+  rows = List.filled_by(32, bits => bits.to_radix(2, 5)).map(row => "{row}{row.count("1") % 2}")
+  parity = records_of("abcdef", rows.map(row => (row[..], 10)))
+  causes = ["a", "b", "c", "d", "e"].map(cause => link(cause, "f"))
+  expect learn(parity, Settings { max_parents: each(5, 99) }).links() == causes
+  expect learn(parity, Settings { max_parents: 4 }).links() == []
+}
+
+// The fields are checked first, so a table that isn't too wide gets as far as having no records.
+test "a table may have 24 fields, or up to 32 on request" {
+  (settings, widest) =
+    each((Settings { max_parents: 1 }, 24), (Settings { max_parents: 1, max_fields: 32 }, 32))
+
+  fields = List.filled_by(widest + 1, field => "f{field}")
+  expect learn(Records.new(fields[..widest]), settings) fails :no_records
+  expect learn(Records.new(fields), settings) fails Problem.too_many_fields(widest + 1)
 }
