@@ -16,11 +16,14 @@ pub fn for_each_field(
   rules: [ParentRule],
   price: Score,
 ) -> List<List<Candidate>> {
+  proved require rules.size == columns.fields.size
+  proved require every rule in rules {
+    rule.allows(rule.required) and rule.permitted.is_below(rules.size)
+  }
+
   claim result.size == rules.size
   claim every child, own in result {
-    if rules[child].allows(rules[child].required) {
-      every candidate in own { rules[child].allows(candidate.parents) }
-    }
+    every candidate in own { rules[child].allows(candidate.parents) }
   }
 
   tariff = Tariff {

@@ -110,6 +110,8 @@ fn unsettled_links(fields: [Text], families: [Family], possible_parents: [FieldS
 
 // The number of parameters is a float here, since required parents can push it past any integer.
 fn total_score(columns: Columns, families: [Family], price: score.Score) -> F64 {
+  proved require every family in families { family.is_among(columns.fields.size) }
+
   likelihoods = Likelihoods.measure(columns, families)
   parameters = families.sum(family => {
     var count = F64(columns.fields[family.child].size - 1)

@@ -67,6 +67,15 @@ pub fn FieldSet.size(self) -> Int {
   count
 }
 
+pub spec fn FieldSet.is_below(self, count: Int) -> Bool {
+  every field in 0..capacity { field < count or not @has(field) }
+}
+
+pub proof fn same_members(a: FieldSet, b: FieldSet) {
+  require every field in 0..capacity { a.has(field) == b.has(field) }
+  claim a == b
+}
+
 test "a set agrees with a list of its members" (fields: List<Field>, other: Field) {
   set = FieldSet.matching(capacity, field => fields.has(field))
   var distinct = fields.map(field => Int(field)).sorted()

@@ -1,5 +1,7 @@
 // A table of categorical records, and the count tables that are made from it.
 
+import ./exact { Sample }
+
 // Equal records are stored once, with a count, since a search reads them many times over.
 pub type Records {
   pub readonly fields: List<Text>,
@@ -11,6 +13,9 @@ pub type Records {
   claim @size == @counts.values().sum()
   claim every _, count in @counts { count > 0 }
   claim @categories.size == @fields.size
+  claim every codes, _ in @counts {
+    codes.size == @categories.size and every field, code in codes { code < @categories[field].size }
+  }
   claim every j in 0..@fields.size {
     every i in 0..j { @fields[i] != @fields[j] }
   }
@@ -82,6 +87,10 @@ pub fn Records.add(edit self, record: [Text]) fails RecordsError {
 
   var codes = List<u32>()
   for field, value in record {
+    invariant codes.size == field and @categories.size == @fields.size
+    invariant every at, code in codes { code < @categories[at].size }
+    invariant every at, known in @categories { known.size >= (old @categories)[at].size }
+
     codes.push(u32(@categories[field].position_or_insert(value, ())))
   }
 
@@ -127,13 +136,86 @@ fn Records.category(self, field: Int, code: u32) -> Text { @categories[field].ke
 
 // The records by column. A row stands for all the records that are equal to it, and its weight is
 // their number. For each field and each of its categories, `fields` lists the rows that have it.
-internal data Columns { weights: List<Int>, fields: List<List<List<u32>>> }
-
-internal fn Records.columns(self) -> Columns {
-  var fields = @categories.map(categories => List.filled(categories.size, List<u32>()))
-  for row in 0..@counts.size {
-    for field, code in @counts.key_at(row) { fields[field][code].push(u32(row)) }
+internal type Columns {
+  pub readonly weights: List<Int>,
+  pub readonly fields: List<List<List<u32>>>,
+  pub readonly sample: ProofOnly<Sample>,
+}
+  claim @weights == @sample.weights and @sample.is_valid()
+  claim @fields.size == @sample.category_counts.size
+  claim every field, categories in @fields {
+    categories.size == @sample.category_counts[field]
+      and lists_rows(categories, @sample, field, @weights.size)
   }
 
-  Columns { weights: @counts.values(), fields }
+// Each of the first `count` rows is listed once, under its own category.
+internal spec fn lists_rows(
+  categories: [List<u32>],
+  sample: Sample,
+  field: Int,
+  count: Int,
+) -> Bool {
+  (every code, rows in categories {
+    (every row in rows { row < count and sample.value(row, field) == code })
+      and every j in 0..rows.size {
+        every i in 0..j { rows[i] < rows[j] }
+      }
+  })
+    and every row in 0..count {
+      code = sample.value(row, field)
+      0 <= code < categories.size and any listed in categories[code] { listed == row }
+    }
+}
+
+// The records as the claims about scores see them.
+internal spec fn Records.sample(self) -> Sample {
+  Sample {
+    rows: @counts.entry_list().map(entry => entry.key),
+    weights: @counts.entry_list().map(entry => entry.value),
+    category_counts: @categories.map(categories => categories.size),
+  }
+}
+
+internal fn Records.columns(self) -> Columns {
+  claim result.sample == @sample() and result.weights.sum() == @size
+  claim result.fields.size == @fields.size
+
+  spec sample = @sample()
+  var fields = @categories.map(categories => List.filled(categories.size, List<u32>()))
+  for row in 0..@counts.size {
+    invariant fields.size == @categories.size
+    invariant every field, categories in fields {
+      categories.size == @categories[field].size and lists_rows(categories, sample, field, row)
+    }
+
+    for field, code in @counts.key_at(row) {
+      invariant fields.size == @categories.size
+      invariant every other, categories in fields {
+        categories.size == @categories[other].size
+          and lists_rows(categories, sample, other, if other < field { row + 1 } else { row })
+      }
+
+      spec before = fields[field]
+      fields[field][code].push(u32(row))
+      proof row_is_listed(before, fields[field], sample, field, u32(row))
+    }
+  }
+
+  Columns { weights: @counts.values(), fields, sample: proof_only(sample) }
+}
+
+proof fn row_is_listed(
+  before: [List<u32>],
+  after: [List<u32>],
+  sample: Sample,
+  field: Int,
+  row: u32,
+) {
+  spec code = sample.value(row, field)
+
+  require lists_rows(before, sample, field, row), 0 <= code < before.size, after.size == before.size
+  require after[code] == before[code] + [row]
+  require every other, rows in after { other == code or rows == before[other] }
+
+  claim lists_rows(after, sample, field, row + 1)
 }
