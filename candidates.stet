@@ -26,13 +26,15 @@ pub fn for_each_field(
     every candidate in own { rules[child].allows(candidate.parents) }
   }
 
-  tariff = Tariff {
-    price,
-    record_count: columns.weights.sum(),
-    category_counts: columns.fields.map(categories => categories.size),
-  }
+  tariff = Tariff { price, category_counts: columns.fields.map(categories => categories.size) }
+  smallest = List.filled_by(rules.size, child => Family { child, parents: rules[child].required })
+  baseline = Likelihoods.measure(columns, smallest)
 
-  offers = List.filled_by(rules.size, child => tariff.offers(child, rules[child]))
+  // A log-likelihood is at most 0, so more parents can only make up what the required ones lack.
+  offers = List.filled_by(rules.size, child => {
+    tariff.offers(child, rules[child], most_repaid: -baseline.of_family(smallest[child]))
+  })
+
   var families = List<Family>()
   for child, own in offers {
     for offer in own { families.push(Family { child, parents: offer.parents }) }
@@ -44,21 +46,18 @@ pub fn for_each_field(
   })
 }
 
-data Tariff { price: Score, record_count: Int, category_counts: List<Int> }
+data Tariff { price: Score, category_counts: List<Int> }
 
 // A set of parents, and how much more penalty it pays than the required ones alone.
 data Offer { parents: FieldSet, surcharge: Score }
 
-// Lists the sets that the rule allows, apart from those whose surcharge no data could repay. Adding
-// a parent never lowers the surcharge, so those sets' supersets needn't be looked at.
-fn Tariff.offers(self, child: Field, rule: ParentRule) -> List<Offer> {
+// Lists the sets that the rule allows, apart from those whose surcharge is `most_repaid` or more.
+// Adding a parent never lowers the surcharge, so those sets' supersets needn't be looked at.
+fn Tariff.offers(self, child: Field, rule: ParentRule, most_repaid: Score) -> List<Offer> {
   claim every offer in result { offer.parents == rule.required or rule.allows(offer.parents) }
 
   var offers: List<Offer> = [Offer { parents: rule.required, surcharge: 0 }]
   base = @family_penalty(child, rule.required) else return offers
-
-  // With no parents the log-likelihood is at least minus this, and with any it's at most 0.
-  most_repaid = score.ln(@category_counts[child]) * @record_count
   for field in rule.permitted.members() {
     if rule.required.has(field) { continue }
     for at in 0..offers.size {

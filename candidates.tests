@@ -17,31 +17,31 @@ test "just the sets that beat all their subsets are kept" (gains: [i8; 16]) {
   }
 }
 
-fn offered(tariff: Tariff, required: u32, limit: Size) -> List<u32> {
+fn offered(tariff: Tariff, most_repaid: Score, required: u32, limit: Size) -> List<u32> {
   rule = ParentRule {
     required: FieldSet { bits: required },
     permitted: FieldSet { bits: 0b1110 },
     limit,
   }
 
-  tariff.offers(0, rule).map(offer => offer.parents.bits).sorted()
+  tariff.offers(0, rule, most_repaid).map(offer => offer.parents.bits).sorted()
 }
 
 test "sets are offered up to the limit, and always hold the required parents" {
-  free = Tariff { price: 0, record_count: 10, category_counts: [2, 2, 2, 2] }
-  expect offered(free, 0, 2) == [0, 0b0010, 0b0100, 0b0110, 0b1000, 0b1010, 0b1100]
-  expect offered(free, 0b0100, 2) == [0b0100, 0b0110, 0b1100]
+  free = Tariff { price: 0, category_counts: [2, 2, 2, 2] }
+  expect offered(free, score.one, 0, 2) == [0, 0b0010, 0b0100, 0b0110, 0b1000, 0b1010, 0b1100]
+  expect offered(free, score.one, 0b0100, 2) == [0b0100, 0b0110, 0b1100]
 }
 
 test "a set that costs more than a perfect prediction would repay isn't offered" {
   // Ten records of two categories repay at most 6.93, and these surcharges are 1, 6, 7 and up.
-  tariff = Tariff { price: score.one, record_count: 10, category_counts: [2, 2, 7, 8] }
-  expect offered(tariff, 0, 3) == [0, 0b0010, 0b0100]
+  tariff = Tariff { price: score.one, category_counts: [2, 2, 7, 8] }
+  expect offered(tariff, 10 * score.ln(2), 0, 3) == [0, 0b0010, 0b0100]
 }
 
 test "required parents are offered even if their penalty overflows" {
-  tariff = Tariff { price: score.one, record_count: 1 << 40, category_counts: [1 << 30].repeat(4) }
-  expect offered(tariff, 0b0110, 3) == [0b0110]
+  tariff = Tariff { price: score.one, category_counts: [1 << 30].repeat(4) }
+  expect offered(tariff, score.ln(1 << 30) * (1 << 40), 0b0110, 3) == [0b0110]
 }
 
 test "a copy of a field gains its whole entropy, less the penalty" {
