@@ -13,7 +13,8 @@
 2. Every link that I require is there, no link that I forbid is, and no field has more parents than
    I allow.
 3. Each count table adds up exactly to the number of records.
-4. A parent that I didn't require is there only if dropping it would worsen the score.
+4. A parent that I didn't require is there only if dropping it would worsen the score, whether it's
+   dropped alone or with others that I didn't require.
 5. No network that follows my instructions scores better than the one I get.
 6. I'm told of every link that could as well point the other way, and of no other.
 

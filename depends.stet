@@ -8,6 +8,7 @@ import ./candidates
 import ./field_set { FieldSet }
 import ./likelihood { Family, Likelihoods }
 import ./penalty
+import ./question { Question }
 import ./records { Columns }
 import ./score
 import ./search { Search }
@@ -39,6 +40,8 @@ pub type Network {
 // Returns a network with the best score of all those that the settings allow. It fails if there
 // are no records, or if the settings don't fit the fields or contradict each other.
 pub fn learn(records: Records, settings: Settings) -> Network fails Problem {
+  spec question = Question { records, settings }
+
   claim if succeeds {
     every field in records.fields {
       any counts in result.tables { counts.field == field }
@@ -63,6 +66,11 @@ pub fn learn(records: Records, settings: Settings) -> Network fails Problem {
     every counts in result.tables { counts.cells.sum(cell => cell.count) == records.size }
   }
 
+  // An optional parent is kept only if dropping it would worsen the score.
+  claim if succeeds {
+    every family in question.families_of(result.tables) { question.needs_its_parents(family) }
+  }
+
   rules = settings.parent_rules(records.fields)
   if records.size == 0 { fail :no_records }
   price = settings.penalty.price(records.size) else fail :invalid_penalty
@@ -75,6 +83,11 @@ pub fn learn(records: Records, settings: Settings) -> Network fails Problem {
   tables = count_tables(records, families)
   prove every at, counts in tables { follows(counts, settings) } by {
     rule_carries_over(counts, families[at], rules[families[at].child], settings, records.fields)
+  }
+
+  proof tables_give_families(question, tables, families)
+  prove every family in families { question.needs_its_parents(family) } by {
+    needs_agree(rules, question, family)
   }
 
   Network {

@@ -12,6 +12,29 @@ pub spec fn Sample.is_valid(self) -> Bool {
   }
 }
 
+// The price is the penalty for each free parameter.
+pub spec data Scoring { sample: Sample, price: Int }
+
+pub spec fn Scoring.of_field(self, child: Int, parents: FieldSet) -> Int {
+  opaque
+
+  @sample.fit(child, parents) - penalty(@price, @sample.category_counts, child, parents)
+}
+
+// A field has (categories - 1) free parameters for each combination of its parents' categories.
+pub spec fn penalty(price: Int, category_counts: [Int], child: Int, parents: FieldSet) -> Int {
+  opaque
+
+  price * ((category_counts.get(child) else 1) - 1) * combinations(category_counts, parents)
+}
+
+pub spec fn combinations(category_counts: [Int], set: FieldSet) -> Int {
+  count = category_counts.last() else return 1
+  field = category_counts.size - 1
+  earlier = combinations(category_counts[..field], set)
+  if field < field_set.capacity and set.has(field) { earlier * count } else { earlier }
+}
+
 // The log-likelihood of a field's values, when each is predicted from its parents' values.
 pub spec fn Sample.fit(self, child: Int, parents: FieldSet) -> Int {
   if 0 <= child < field_set.capacity {
@@ -48,6 +71,12 @@ pub spec fn log(n: Int) -> Int {
   opaque
 
   if 1 <= n <= Int.max_value() { returned_ln(n) else 0 } else { 0 }
+}
+
+// The prover can't see into a float's logarithm, so the claims that need this have it as a
+// condition.
+pub spec fn logs_rise_to(limit: Int) -> Bool {
+  every n in 1..limit { log(n) <= log(n + 1) }
 }
 
 // To a proof, this is none if the call panics.

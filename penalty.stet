@@ -1,19 +1,31 @@
 // What a network pays for its complexity.
 
+import ./exact { log }
 import ./score { Score }
 
 // The price of each free parameter, in units of log-likelihood. For BIC that's half the natural
 // logarithm of the number of records, and for AIC it's 1.
 pub type Penalty = bic | aic | per_parameter(F64)
 
+pub type Price = Score where it >= 0
+
 // Returns none for a price that's negative, not a number, or 2^63 or more.
-internal fn Penalty.price(self, record_count: Int) -> Score? {
+internal fn Penalty.price(self, record_count: Int) -> Price? {
   require record_count >= 1
+  claim if result is some(price) { price == @exact_price(record_count) }
 
   match self {
     :bic => score.ln(record_count) / 2
     :aic => score.one
     :per_parameter(price) => if price >= 0.0 { score.from_float(price) } else { none }
+  }
+}
+
+internal spec fn Penalty.exact_price(self, record_count: Int) -> Int {
+  match self {
+    :bic => log(record_count) / 2
+    :aic => 1 << 48
+    :per_parameter(price) => score.from_float(price) else 0
   }
 }
 

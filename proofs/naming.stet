@@ -41,3 +41,46 @@ proof fn rule_carries_over(
   require every link in settings.required { fields.has(link.from) }
   claim follows(counts, settings)
 }
+
+// The tables lose nothing of the families that they were made from.
+proof fn tables_give_families(question: Question, tables: [CountTable], families: [Family]) {
+  require tables.size == families.size
+  require every at, counts in tables { is_named_for(counts, families[at], question.records.fields) }
+  claim question.families_of(tables) == families
+
+  prove every at, counts in tables { question.family_of(counts) == families[at] } by {
+    field_set.same_members(question.family_of(counts).parents, families[at].parents)
+  }
+}
+
+// These are the rules that the question's settings give.
+spec fn are_rules_of(rules: [ParentRule], question: Question) -> Bool {
+  rules.size == question.records.fields.size
+    and rules.size <= field_set.capacity
+    and every child, rule in rules {
+      question.settings.is_rule_for(question.records.fields, question.records.fields[child], rule)
+    }
+}
+
+proof fn rule_agrees(rules: [ParentRule], question: Question, family: Family) {
+  require are_rules_of(rules, question)
+  claim question.allows_family(family)
+    == (family.child < rules.size and rules[family.child].allows(family.parents))
+}
+
+proof fn needs_agree(rules: [ParentRule], question: Question, family: Family) {
+  require are_rules_of(rules, question), family.child < rules.size
+  claim question.needs_its_parents(family) == candidates.beats_its_subsets(
+    family.child,
+    family.parents,
+    rules[family.child],
+    question.scoring(),
+  )
+
+  prove every fewer: FieldSet {
+    question.allows_family(Family { child: family.child, parents: fewer })
+      == rules[family.child].allows(fewer)
+  } by {
+    rule_agrees(rules, question, Family { child: family.child, parents: fewer })
+  }
+}

@@ -1,0 +1,65 @@
+// What `learn` is asked, and what makes an answer right. Like exact.stet, this is only for claims.
+// A network is a list of families here, so that a claim can speak of those that weren't returned.
+
+import ./exact { Scoring }
+import ./field_set { FieldSet }
+import ./likelihood { Family }
+import ./records { CountTable, Records }
+import ./settings { Link, Settings }
+
+pub data Question { records: Records, settings: Settings }
+
+pub spec fn Question.scoring(self) -> Scoring {
+  Scoring { sample: @records.sample(), price: @settings.penalty.exact_price(@records.size) }
+}
+
+// The network that these tables describe.
+pub spec fn Question.families_of(self, tables: [CountTable]) -> [Family] {
+  tables.map(counts => @family_of(counts))
+}
+
+pub spec fn Question.family_of(self, counts: CountTable) -> Family {
+  child = @records.fields.find_where(name => name == counts.field) else 0
+  Family {
+    child: if child < field_set.capacity { child } else { 0 },
+    parents: set_of(counts.parents, @records.fields),
+  }
+}
+
+// The positions that the names have among the fields.
+pub spec fn set_of(names: [Text], fields: [Text]) -> FieldSet {
+  claim every field in 0..field_set.capacity {
+    result.has(field) == (field < fields.size and names.has(fields[field]))
+  }
+
+  name = fields.last() else return FieldSet {}
+  field = fields.size - 1
+  earlier = set_of(names, fields[..field])
+  if field < field_set.capacity and names.has(name) { earlier.plus(field) } else { earlier }
+}
+
+// The field is within its limit, with every required parent and no forbidden one.
+pub spec fn Question.allows_family(self, family: Family) -> Bool {
+  family.is_among(@records.fields.size)
+    and not family.parents.has(family.child)
+    and family.parents.size() <= @settings.parent_limit(@records.fields[family.child])
+    and every parent in 0..min(@records.fields.size, field_set.capacity) {
+      link = Link { from: @records.fields[parent], to: @records.fields[family.child] }
+      if family.parents.has(parent) {
+        not @settings.forbidden.has(link)
+      } else {
+        not @settings.required.has(link)
+      }
+    }
+}
+
+// Dropping any of its optional parents, alone or together, would worsen the field's score.
+pub spec fn Question.needs_its_parents(self, family: Family) -> Bool {
+  every fewer: FieldSet {
+    if fewer.is_within(family.parents)
+        and fewer != family.parents
+        and @allows_family(Family { child: family.child, parents: fewer }) {
+      @scoring().of_field(family.child, fewer) < @scoring().of_field(family.child, family.parents)
+    }
+  }
+}
