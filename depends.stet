@@ -2,16 +2,17 @@
 
 pub module
 
-part proofs/naming
+part proofs/best, proofs/naming
 
 import ./candidates
+import ./exact { logs_rise_to }
 import ./field_set { FieldSet }
 import ./likelihood { Family, Likelihoods }
 import ./penalty
 import ./question { Question }
 import ./records { Columns }
 import ./score
-import ./search { Search }
+import ./search { Search, total_is_unbeaten }
 import ./settings { ParentRule }
 
 pub type Records = records.Records
@@ -71,6 +72,12 @@ pub fn learn(records: Records, settings: Settings) -> Network fails Problem {
     every family in question.families_of(result.tables) { question.needs_its_parents(family) }
   }
 
+  // The network is allowed, and no other that's allowed scores better.
+  claim if succeeds { question.allows(question.families_of(result.tables)) }
+  claim if succeeds and logs_rise_to(records.size) {
+    question.is_unbeaten(question.families_of(result.tables))
+  }
+
   rules = settings.parent_rules(records.fields)
   if records.size == 0 { fail :no_records }
   price = settings.penalty.price(records.size) else fail :invalid_penalty
@@ -86,9 +93,7 @@ pub fn learn(records: Records, settings: Settings) -> Network fails Problem {
   }
 
   proof tables_give_families(question, tables, families)
-  prove every family in families { question.needs_its_parents(family) } by {
-    needs_agree(rules, question, family)
-  }
+  proof best_is_right(search, rules, question, families)
 
   Network {
     tables,

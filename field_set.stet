@@ -71,6 +71,14 @@ pub spec fn FieldSet.is_below(self, count: Int) -> Bool {
   every field in 0..capacity { field < count or not @has(field) }
 }
 
+// The set of all the fields below `count`.
+pub spec fn first(count: FieldCount) -> FieldSet {
+  claim every field in 0..capacity { result.has(field) == (field < count) }
+  claim result.bits < 1 << count
+
+  FieldSet { bits: u32((1 << count) - 1) }
+}
+
 pub proof fn same_members(a: FieldSet, b: FieldSet) {
   require every field in 0..capacity { a.has(field) == b.has(field) }
   claim a == b

@@ -5,6 +5,7 @@ import ./exact { Scoring }
 import ./field_set { FieldSet }
 import ./likelihood { Family }
 import ./records { CountTable, Records }
+import ./search { is_arranged }
 import ./settings { Link, Settings }
 
 pub data Question { records: Records, settings: Settings }
@@ -36,6 +37,26 @@ pub spec fn set_of(names: [Text], fields: [Text]) -> FieldSet {
   field = fields.size - 1
   earlier = set_of(names, fields[..field])
   if field < field_set.capacity and names.has(name) { earlier.plus(field) } else { earlier }
+}
+
+// No network that the settings allow scores better.
+pub spec fn Question.is_unbeaten(self, families: [Family]) -> Bool {
+  every rival: List<Family> {
+    if @allows(rival) { @score(rival) <= @score(families) }
+  }
+}
+
+pub spec fn Question.score(self, families: [Family]) -> Int {
+  families.sum(family => @scoring().of_field(family.child, family.parents))
+}
+
+// Each field comes once, after its parents, so that there's no cycle. Each keeps to the settings.
+pub spec fn Question.allows(self, families: [Family]) -> Bool {
+  is_arranged(families)
+    and (every field in 0..@records.fields.size {
+      any family in families { family.child == field }
+    })
+    and every family in families { @allows_family(family) }
 }
 
 // The field is within its limit, with every required parent and no forbidden one.

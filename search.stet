@@ -4,7 +4,9 @@
 // fields is, for one of them, the best network on the others plus that field's best parents among
 // them.
 
-import ./candidates { Candidate }
+part proofs/totals
+
+import ./candidates { Candidate, is_ranked }
 import ./field_set { Field, FieldSet }
 import ./score { Score }
 import ./likelihood { Family }
@@ -19,33 +21,59 @@ pub type Search {
   // For each set of fields, the best total gain of a network on just those.
   totals: List<Score>,
 }
+  claim @candidates.size <= field_set.capacity and @totals.size == 1 << @candidates.size
+  claim every own in @candidates { is_ranked(own) }
+  claim is_solved(@candidates, @totals, @totals.size)
 
 pub fn Search.run(candidates: [List<Candidate>]) -> Search {
   require candidates.size <= field_set.capacity
+  proved require every own in candidates { is_ranked(own) }
   claim result.candidates == candidates
 
-  var search = Search { candidates, totals: List.filled(1 << candidates.size, impossible) }
-  search.totals[0] = 0
-  for bits in 1..search.totals.size {
-    set = FieldSet { bits: u32(bits) }
-    var best = impossible
-    for last in 0..candidates.size {
-      if not set.has(last) { continue }
-      others = set.minus(last)
-      before = search.totals[others.bits]
-      if before == impossible { continue }
+  var totals = List.filled(1 << candidates.size, impossible)
+  totals[0] = 0
+  for bits in 1..totals.size {
+    invariant totals.size == 1 << candidates.size and is_solved(candidates, totals, bits)
 
-      // The first candidate that fits is the best one, and none is of use once they're too poor.
-      for candidate in candidates[last] {
-        if before + candidate.gain <= best { break }
-        if candidate.parents.is_within(others) { best = before + candidate.gain }
-      }
-    }
-
-    search.totals[bits] = best
+    spec before = totals
+    totals[bits] = best_total(candidates, totals, FieldSet { bits: u32(bits) })
+    proof one_more_is_solved(candidates, before, totals, bits)
   }
 
-  search
+  Search { candidates, totals }
+}
+
+// Works out a set's total from those of its subsets.
+inline fn best_total(candidates: [List<Candidate>], totals: [Score], set: FieldSet) -> Score {
+  proved require every own in candidates { is_ranked(own) }
+  proved require candidates.size <= field_set.capacity
+  claim is_unbeaten(result, candidates, totals, set, candidates.size)
+  claim is_attained(result, candidates, totals, set)
+
+  var best = impossible
+  for last in 0..candidates.size {
+    invariant is_unbeaten(best, candidates, totals, set, last)
+    invariant is_attained(best, candidates, totals, set)
+
+    if not set.has(last) { continue }
+    others = set.minus(last)
+    before = totals[others.bits]
+    if before == impossible { continue }
+
+    // The first candidate that fits is the best one, and none is of use once they're too poor.
+    for at, candidate in candidates[last] {
+      invariant is_unbeaten(best, candidates, totals, set, last)
+      invariant is_attained(best, candidates, totals, set)
+      invariant every tried in candidates[last][..at] {
+        if tried.parents.is_within(others) { before + tried.gain <= best }
+      }
+
+      if before + candidate.gain <= best { break }
+      if candidate.parents.is_within(others) { best = before + candidate.gain }
+    }
+  }
+
+  best
 }
 
 // Returns a best network, with each field after its parents. The required links must have no cycle.
@@ -56,6 +84,7 @@ pub fn Search.best_network(self) -> List<Family> {
   }
 
   claim is_arranged(result)
+  claim @is_best(result)
 
   // This is built from the end, and `left` has the fields that will come before all of it.
   var families = List<Family>(), left = @all_fields()
@@ -77,9 +106,11 @@ pub fn Search.best_network(self) -> List<Family> {
       }
     }
 
+    invariant @leads(left, families, field_set.first(@candidates.size))
     decreases left.bits
 
     family = @best_endings(left).last() else panic("the required links have no cycle")
+    proof step_goes_before(self, family, left, families, field_set.first(@candidates.size))
     families.insert(0, family)
     left = left.minus(family.child)
   }
@@ -113,6 +144,8 @@ fn Search.best_endings(self, set: FieldSet) -> List<Family> {
       and family.parents.is_within(set.minus(family.child))
   }
 
+  claim every family in result { @is_ending(set, family) }
+
   var endings = List<Family>()
   for child, own in @candidates {
     others = set.minus(child)
@@ -128,7 +161,13 @@ fn Search.best_endings(self, set: FieldSet) -> List<Family> {
   endings
 }
 
-fn Search.all_fields(self) -> FieldSet { FieldSet.matching(@candidates.size, _ => true) }
+fn Search.all_fields(self) -> FieldSet {
+  claim result == field_set.first(@candidates.size)
+
+  all = FieldSet.matching(@candidates.size, _ => true)
+  proof field_set.same_members(all, field_set.first(@candidates.size))
+  all
+}
 
 pub spec fn is_candidate(family: Family, candidates: [List<Candidate>]) -> Bool {
   family.child < candidates.size
@@ -147,4 +186,27 @@ pub spec fn is_arranged(families: [Family]) -> Bool {
         }
       }
     }
+}
+
+// The best total gain of a network on just these fields, or -1 if there's no such network.
+pub spec fn Search.total(self, set: FieldSet) -> Int { total_in(@totals, set) }
+
+// The family can come last in a best network on this set.
+pub spec fn Search.is_ending(self, set: FieldSet, family: Family) -> Bool {
+  family.child < @candidates.size
+    and can_end(@totals, set, family.child, family.parents)
+    and any candidate in @candidates[family.child] {
+      candidate.parents == family.parents
+        and @total(set.minus(family.child)) + candidate.gain == @total(set)
+    }
+}
+
+// Adding these families in order turns a best network on one set into a best one on the other.
+pub spec fn Search.leads(self, from: FieldSet, steps: [Family], to: FieldSet) -> Bool {
+  last = steps.last() else return from == to
+  @is_ending(to, last) and @leads(from, steps[..steps.size - 1], to.minus(last.child))
+}
+
+pub spec fn Search.is_best(self, families: [Family]) -> Bool {
+  @leads(FieldSet {}, families, field_set.first(@candidates.size))
 }
