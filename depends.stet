@@ -2,17 +2,17 @@
 
 pub module
 
-part proofs/best, proofs/naming
+part proofs/best, proofs/naming, proofs/unsettled
 
 import ./candidates
 import ./exact { logs_rise_to }
-import ./field_set { FieldSet }
+import ./field_set { Field, FieldSet }
 import ./likelihood { Family, Likelihoods }
 import ./penalty
-import ./question { Question }
+import ./question { Question, has_named_link }
 import ./records { Columns }
 import ./score
-import ./search { Search, total_is_unbeaten }
+import ./search { Search, has_parent, total_is_unbeaten }
 import ./settings { ParentRule }
 
 pub type Records = records.Records
@@ -78,6 +78,14 @@ pub fn learn(records: Records, settings: Settings) -> Network fails Problem {
     question.is_unbeaten(question.families_of(result.tables))
   }
 
+  // The unsettled links are just those of its links that some other right answer has reversed.
+  claim if succeeds and logs_rise_to(records.size) {
+    every link: Link {
+      result.unsettled.has(link)
+        == (result.has_link(link.from, link.to) and question.could_reverse(link))
+    }
+  }
+
   rules = settings.parent_rules(records.fields)
   if records.size == 0 { fail :no_records }
   price = settings.penalty.price(records.size) else fail :invalid_penalty
@@ -95,11 +103,11 @@ pub fn learn(records: Records, settings: Settings) -> Network fails Problem {
   proof tables_give_families(question, tables, families)
   proof best_is_right(search, rules, question, families)
 
-  Network {
-    tables,
-    unsettled: unsettled_links(records.fields, families, search.possible_parents()),
-    score: total_score(columns, families, price),
-  }
+  possible_parents = search.possible_parents()
+  unsettled = unsettled_links(records.fields, families, possible_parents)
+  proof unsettled_is_right(search, rules, question, families, tables, possible_parents, unsettled)
+
+  Network { tables, unsettled, score: total_score(columns, families, price) }
 }
 
 fn count_tables(records: Records, families: [Family]) -> List<CountTable> {
@@ -119,6 +127,10 @@ fn count_table(records: Records, family: Family) -> CountTable {
 }
 
 fn unsettled_links(fields: [Text], families: [Family], possible_parents: [FieldSet]) -> List<Link> {
+  proved require possible_parents.size == fields.size
+  proved require every family in families { family.is_among(fields.size) }
+  claim lists_reversible(result, fields, families, possible_parents)
+
   families.flat_map(family => {
     reversible =
       family.parents.members().filter(parent => possible_parents[parent].has(family.child))

@@ -5,7 +5,7 @@ import ./exact { Scoring }
 import ./field_set { FieldSet }
 import ./likelihood { Family }
 import ./records { CountTable, Records }
-import ./search { is_arranged }
+import ./search { has_parent, is_arranged }
 import ./settings { Link, Settings }
 
 pub data Question { records: Records, settings: Settings }
@@ -37,6 +37,27 @@ pub spec fn set_of(names: [Text], fields: [Text]) -> FieldSet {
   field = fields.size - 1
   earlier = set_of(names, fields[..field])
   if field < field_set.capacity and names.has(name) { earlier.plus(field) } else { earlier }
+}
+
+// Some right answer has this link pointing the other way.
+pub spec fn Question.could_reverse(self, link: Link) -> Bool {
+  any families: List<Family> {
+    @is_answer(families) and has_named_link(families, @records.fields, link.to, link.from)
+  }
+}
+
+pub spec fn has_named_link(families: [Family], fields: [Text], from: Text, to: Text) -> Bool {
+  any child, child_name in fields {
+    any parent, parent_name in fields {
+      parent_name == from and child_name == to and has_parent(families, child, parent)
+    }
+  }
+}
+
+pub spec fn Question.is_answer(self, families: [Family]) -> Bool {
+  @allows(families)
+    and @is_unbeaten(families)
+    and every family in families { @needs_its_parents(family) }
 }
 
 // No network that the settings allow scores better.

@@ -4,7 +4,7 @@
 // fields is, for one of them, the best network on the others plus that field's best parents among
 // them.
 
-part proofs/totals
+part proofs/retracing, proofs/totals
 
 import ./candidates { Candidate, is_ranked }
 import ./field_set { Field, FieldSet }
@@ -121,18 +121,33 @@ pub fn Search.best_network(self) -> List<Family> {
 // Returns, for each field, every field that's its parent in at least one of the best networks. It
 // retraces all the ways to the best total, where `best_network` follows one.
 pub fn Search.possible_parents(self) -> List<FieldSet> {
+  claim result.size == @candidates.size
+  claim every child, parents in result {
+    every parent in 0..field_set.capacity { parents.has(parent) == @has_best_with(parent, child) }
+  }
+
   var possible = List.filled(@candidates.size, FieldSet {})
   var is_reached = List.filled(@totals.size, false)
   is_reached[@all_fields().bits] = true
+  proof retracing_starts(self)
   for bits in reverse 0..@totals.size {
+    invariant @is_retraced(possible, is_reached, bits)
+
     if not is_reached[bits] { continue }
     set = FieldSet { bits: u32(bits) }
-    for family in @best_endings(set) {
+    endings = @best_endings(set)
+    for at, family in endings {
+      invariant @is_retraced(possible, is_reached, bits + 1) and is_reached[bits]
+      invariant every done in endings[..at] { is_noted(done, set, possible, is_reached) }
+
+      spec (was_possible, was_reached) = (possible, is_reached)
       possible[family.child].bits |= family.parents.bits
       is_reached[set.minus(family.child).bits] = true
+      proof ending_is_noted(self, set, family, was_possible, was_reached, possible, is_reached)
     }
   }
 
+  proof retracing_finds_all(self, possible, is_reached)
   possible
 }
 
@@ -145,13 +160,30 @@ fn Search.best_endings(self, set: FieldSet) -> List<Family> {
   }
 
   claim every family in result { @is_ending(set, family) }
+  claim every family: Family {
+    if @is_ending(set, family) { result.has(family) }
+  }
 
   var endings = List<Family>()
   for child, own in @candidates {
+    invariant every family: Family {
+      if family.child < child and @is_ending(set, family) { endings.has(family) }
+    }
+
     others = set.minus(child)
     before = @totals[others.bits]
     if not set.has(child) or before == impossible { continue }
-    for candidate in reverse own {
+    for at, candidate in reverse own {
+      invariant every family: Family {
+        if family.child < child and @is_ending(set, family) { endings.has(family) }
+      }
+
+      invariant every done in own[at..] {
+        if before + done.gain == @total(set) and done.parents.is_within(others) {
+          endings.has(Family { child, parents: done.parents })
+        }
+      }
+
       if before + candidate.gain == @totals[set.bits] and candidate.parents.is_within(others) {
         endings.push(Family { child, parents: candidate.parents })
       }
@@ -209,4 +241,14 @@ pub spec fn Search.leads(self, from: FieldSet, steps: [Family], to: FieldSet) ->
 
 pub spec fn Search.is_best(self, families: [Family]) -> Bool {
   @leads(FieldSet {}, families, field_set.first(@candidates.size))
+}
+
+// Some best network has this link.
+pub spec fn Search.has_best_with(self, parent: Int, child: Int) -> Bool {
+  any families: List<Family> { @is_best(families) and has_parent(families, child, parent) }
+}
+
+pub spec fn has_parent(families: [Family], child: Int, parent: Int) -> Bool {
+  0 <= parent < field_set.capacity
+    and any family in families { family.child == child and family.parents.has(parent) }
 }
