@@ -54,6 +54,19 @@ test "the logarithm of a product is exactly the sum of the logarithms" (a: u16, 
   expect ln(x) % 2 == 0
 }
 
+// The proofs of the best score and the unsettled links take this as a condition, `logs_rise_to`.
+test "the logarithm rises at every step up to a million" {
+  set_time_limit(120s)
+  var previous = ln(1)
+  for n in 2..=1_000_000 {
+    next = ln(n)
+    expect previous < next
+    previous = next
+  }
+}
+
+test "it still rises at billions of records" (n: u32) { expect ln(Int(n) + 1) < ln(Int(n) + 2) }
+
 expect ln(1) == 0 and ln(4096) == 12 * ln(2) and ln(4095) == ln(63) + ln(65)
 expect from_float(2.5) == one * 5 / 2 and to_float(-one / 4) == -0.25
 expect from_float(each(F64.nan(), F64.infinity(), 1e19)) is none

@@ -54,6 +54,18 @@ test "even with no penalty, a parent that adds nothing is dropped" {
   expect learn(records_of("abc", rows), free).links() == []
 }
 
+// Together a and b gain c 16 ln 2, and its 8 further parameters cost 2 ln 2 each. Alone they gain
+// nothing.
+test "parents that together only break even are dropped" {
+  rows = [("000", 4), ("110", 2), ("220", 2), ("011", 2), ("101", 2), ("021", 2), ("201", 2)]
+  records = records_of("abc", rows)
+  settings = Settings { max_parents: 0, parent_limits: Map.of_pairs([("c", 2)]) }
+  expect learn(records, settings).links() == []
+
+  cheaper = Settings { ..settings, penalty: :per_parameter(1.386) }
+  expect learn(records, cheaper).links() == [link("a", "c"), link("b", "c")]
+}
+
 test "one record, or no fields, gives a network with no links" {
   network = learn(each(records_of("ab", [("xy", 1)]), records_of("", [("", 3)])), Settings {
     max_parents: 2,

@@ -47,11 +47,12 @@ fn Model.score(edit self, links: [Link]) -> F64 {
   total
 }
 
-fn Model.needs_every_link(edit self, links: [Link]) -> Bool {
+// Every allowed graph that has only some of these links scores worse.
+fn Model.needs_every_link(edit self, links: [Link], allowed: [List<Link>]) -> Bool {
   score = @score(links)
-  links.all(one => {
-    @case.settings.required.has(one)
-      or @score(links.filter(other => other != one)) < score - tolerance
+  allowed.all(fewer => {
+    is_part = fewer.size < links.size and fewer.all(one => links.has(one))
+    not is_part or @score(fewer) < score - tolerance
   })
 }
 
@@ -67,11 +68,11 @@ fn check_against_model(case: Case) {
   expect case.allows(network.links())
   expect (model.score(network.links()) - best).abs() < tolerance
   expect (network.score - best).abs() < tolerance
-  expect model.needs_every_link(network.links())
+  expect model.needs_every_link(network.links(), allowed)
   check_tables(case, network)
 
   answers = allowed.filter(links => {
-    model.score(links) > best - tolerance and model.needs_every_link(links)
+    model.score(links) > best - tolerance and model.needs_every_link(links, allowed)
   })
 
   expect network.unsettled
