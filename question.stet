@@ -84,7 +84,8 @@ pub spec fn Question.allows(self, families: [Family]) -> Bool {
 pub spec fn Question.allows_family(self, family: Family) -> Bool {
   family.is_among(@records.fields.size)
     and not family.parents.has(family.child)
-    and family.parents.size() <= @settings.parent_limit(@records.fields[family.child])
+    and family.parents.size()
+      <= (@settings.parent_limits.get(@records.fields[family.child]) else @settings.max_parents)
     and every parent in 0..min(@records.fields.size, field_set.capacity) {
       link = Link { from: @records.fields[parent], to: @records.fields[family.child] }
       if family.parents.has(parent) {

@@ -59,6 +59,9 @@ pub fn CountTable.total(self) -> Int { @cells.sum(cell => cell.count) }
 // Returns a table with these fields and no records yet.
 pub fn Records.new(fields: [Text]) -> Records fails RecordsError {
   claim if succeeds { result.fields == fields and result.size == 0 }
+  claim if succeeds {
+    every known in result.categories { known.size == 0 }
+  }
 
   for at, field in fields {
     if fields[..at].has(field) { fail :repeated_field(field) }
@@ -80,6 +83,7 @@ pub fn Records.add(edit self, record: [Text]) fails RecordsError {
   claim fails == (record.size != @fields.size)
   claim if succeeds { @size == old @size + 1 } else { identical(self, old self) }
   claim @fields == old @fields
+  claim if succeeds { @has_added(record, old self) }
 
   if record.size != @fields.size {
     fail :wrong_size(WrongSize { record: @size + 1, values: record.size, fields: @fields.size })
@@ -89,6 +93,14 @@ pub fn Records.add(edit self, record: [Text]) fails RecordsError {
   for field, value in record {
     invariant codes.size == field and @categories.size == @fields.size
     invariant every at, code in codes { code < @categories[at].size }
+    invariant every at, known in @categories {
+      if at < field {
+        has_met(known, record[at], (old @categories)[at]) and known.key_at(codes[at]) == record[at]
+      } else {
+        identical(known, (old @categories)[at])
+      }
+    }
+
     invariant every at, known in @categories { known.size >= (old @categories)[at].size }
 
     codes.push(u32(@categories[field].position_or_insert(value, ())))
@@ -96,6 +108,30 @@ pub fn Records.add(edit self, record: [Text]) fails RecordsError {
 
   @counts.increment(codes)
   @size += 1
+}
+
+// The row that spells this record counts one more, and the other rows and their codes are as
+// before.
+spec fn Records.has_added(self, record: [Text], before: Records) -> Bool {
+  record.size == @categories.size
+    and record.size == before.categories.size
+    and (every field, known in @categories {
+      has_met(known, record[field], before.categories[field])
+    })
+    and any codes, _ in @counts {
+      (every field, code in codes { @categories[field].key_at(code) == record[field] })
+        and @counts.get(codes) == (before.counts.get(codes) else 0) + 1
+        and every other: List<u32> {
+          other == codes or @counts.get(other) == before.counts.get(other)
+        }
+    }
+}
+
+// The categories are the earlier ones, and then this value if it's new.
+spec fn has_met(known: Map<Text, ()>, value: Text, earlier: Map<Text, ()>) -> Bool {
+  known.size == earlier.size + Int(not earlier.has(value))
+    and known.has(value)
+    and every code in 0..earlier.size { known.key_at(code) == earlier.key_at(code) }
 }
 
 internal fn Records.count_table(self, field: Int, parents: [Int]) -> CountTable {
