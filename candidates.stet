@@ -35,7 +35,7 @@ pub fn for_each_field(
 
   tariff = Tariff { price, category_counts: columns.fields.map(categories => categories.size) }
   smallest = List.filled_by(rules.size, child => Family { child, parents: rules[child].required })
-  prove tariff.fits(scoring) by { every_field_has_a_category(scoring.sample) }
+  prove tariff.fits(scoring)
   baseline = Likelihoods.measure(columns, smallest)
 
   // A log-likelihood is at most 0, so more parents can only make up what the required ones lack.
@@ -47,11 +47,7 @@ pub fn for_each_field(
   for child, own in offers {
     invariant every family in families { family.is_among(rules.size) }
 
-    for offer in own {
-      invariant every family in families { family.is_among(rules.size) }
-
-      families.push(Family { child, parents: offer.parents })
-    }
+    for offer in own { families.push(Family { child, parents: offer.parents }) }
   }
 
   likelihoods = Likelihoods.measure(columns, families)
@@ -140,14 +136,6 @@ fn Tariff.offers(self, child: Field, rule: ParentRule, most_repaid: Score) -> Li
     if rule.required.has(field) or not rule.permitted.has(field) { continue }
     spec earlier = offers
     for at in 0..offers.size {
-      invariant earlier.is_prefix_of(offers) and @are_priced(offers, child, rule, most_repaid)
-      invariant every i in 0..at {
-        grown = earlier[i].parents.plus(field)
-        if @is_offered(grown, child, rule, most_repaid) {
-          any offer in offers { offer.parents == grown }
-        }
-      }
-
       parents = offers[at].parents.plus(field)
       if rule.allows(parents)
           and @family_penalty(child, parents) is some(penalty)
@@ -172,7 +160,6 @@ fn Tariff.family_penalty(self, child: Field, parents: FieldSet) -> Score? {
   }
 
   spec alone = @price * ((@category_counts.get(child) else 1) - 1)
-  proof unfold exact.penalty(@price, @category_counts, child, parents)
   proof penalty_only_rises(alone, @category_counts, parents)
   var penalty = try @price.checked_mul(@category_counts[child] - 1)
   for field, count in @category_counts {
@@ -186,6 +173,7 @@ fn Tariff.family_penalty(self, child: Field, parents: FieldSet) -> Score? {
   penalty
 }
 
+// Scores a field's offers, and keeps those that beat their subsets.
 fn shortlist(
   child: Field,
   rule: ParentRule,
@@ -207,9 +195,6 @@ fn shortlist(
   all = scored(child, rule.required, offers, likelihoods)
   prove every candidate in all {
     candidate.gain == gain(child, candidate.parents, rule, scoring)
-  } by {
-    unfold scoring.of_field(child, candidate.parents)
-    unfold scoring.of_field(child, rule.required)
   }
 
   prove every set: FieldSet {
@@ -219,6 +204,8 @@ fn shortlist(
   }
 
   kept = discard_beaten(all)
+
+  // Every allowed subset of an offer was offered too, so a set that's kept has beaten them all.
   prove every candidate in kept {
     tariff.is_offered(candidate.parents, child, rule, most_repaid)
   }
@@ -235,6 +222,8 @@ fn shortlist(
 
   prove every candidate in kept { beats_its_subsets(child, candidate.parents, rule, scoring) }
   prove every candidate in kept { candidate.gain >= 0 }
+
+  // A set that wasn't offered does no better than the required parents alone.
   prove every set: FieldSet {
     if logs_rise_to(scoring.sample.weights.sum())
         and rule.allows(set)

@@ -73,6 +73,7 @@ pub fn learn(records: Records, settings: Settings) -> Network fails Problem {
   }
 
   // The network is allowed, and no other that's allowed scores better.
+  // - Scores are those of exact.stet. That `result.score` reports this one's is only tested.
   claim if succeeds { question.allows(question.families_of(result.tables)) }
   claim if succeeds and logs_rise_to(records.size) {
     question.is_unbeaten(question.families_of(result.tables))

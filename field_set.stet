@@ -84,11 +84,6 @@ pub proof fn same_members(a: FieldSet, b: FieldSet) {
   claim a == b
 }
 
-pub proof fn subset_is_no_larger(inner: FieldSet, outer: FieldSet) {
-  require inner.is_within(outer)
-  claim inner.size() <= outer.size()
-}
-
 test "a set agrees with a list of its members" (fields: List<Field>, other: Field) {
   set = FieldSet.matching(capacity, field => fields.has(field))
   var distinct = fields.map(field => Int(field)).sorted()

@@ -88,7 +88,6 @@ fn Likelihoods.measure_sets(
   @measure_sets(columns, sets[..split], field, grouping, shared)
   if split < sets.size {
     finer = grouping.split_by(columns, field)
-    proof split_adds_field(grouping, finer, shared, field, columns.sample)
     @measure_sets(columns, sets[split..], field, finer, proof_only(shared.plus(field)))
   }
 }
@@ -121,24 +120,15 @@ fn Grouping.split_by(self, columns: Columns, field: Field) -> Grouping {
   var latest = List.filled(@sizes.size, u32(0))
   var sizes = List<Int>()
   spec sample = columns.sample
+
+  // Each row's new group, or -1 until it has one.
   spec var placed = range_list(0, @group_of.size).map(_ => -1)
-  proof sum_bounds(
-    range_list(0, placed.size),
-    row => if placed[row] == sizes.size { sample.weights[row] } else { 0 },
-    0,
-    0,
-  )
   for code, rows in columns.fields[field] {
-    invariant latest.size == @sizes.size and every last in latest { last <= sizes.size }
     invariant is_tallied(placed, group_of, sizes, sample.weights)
-    invariant is_split(placed, @group_of, field, sample)
     invariant every row, group in placed { (group >= 0) == (sample.value(row, field) < code) }
 
     earlier = sizes.size
     for at, row in rows {
-      invariant latest.size == @sizes.size and every last in latest { last <= sizes.size }
-      invariant earlier <= sizes.size
-      invariant is_tallied(placed, group_of, sizes, sample.weights)
       invariant is_split(placed, @group_of, field, sample)
       invariant every other, group in placed {
         if sample.value(other, field) == code {

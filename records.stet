@@ -219,13 +219,11 @@ internal fn Records.columns(self) -> Columns {
   spec sample = @sample()
   var fields = @categories.map(categories => List.filled(categories.size, List<u32>()))
   for row in 0..@counts.size {
-    invariant fields.size == @categories.size
     invariant every field, categories in fields {
       categories.size == @categories[field].size and lists_rows(categories, sample, field, row)
     }
 
     for field, code in @counts.key_at(row) {
-      invariant fields.size == @categories.size
       invariant every other, categories in fields {
         categories.size == @categories[other].size
           and lists_rows(categories, sample, other, if other < field { row + 1 } else { row })

@@ -33,7 +33,8 @@ pub fn Search.run(candidates: [List<Candidate>]) -> Search {
   var totals = List.filled(1 << candidates.size, impossible)
   totals[0] = 0
   for bits in 1..totals.size {
-    invariant totals.size == 1 << candidates.size and is_solved(candidates, totals, bits)
+    // A set's subsets have lower indexes, so their totals are known by now.
+    invariant is_solved(candidates, totals, bits)
 
     spec before = totals
     totals[bits] = best_total(candidates, totals, FieldSet { bits: u32(bits) })
@@ -52,9 +53,6 @@ inline fn best_total(candidates: [List<Candidate>], totals: [Score], set: FieldS
 
   var best = impossible
   for last in 0..candidates.size {
-    invariant is_unbeaten(best, candidates, totals, set, last)
-    invariant is_attained(best, candidates, totals, set)
-
     if not set.has(last) { continue }
     others = set.minus(last)
     before = totals[others.bits]
@@ -63,7 +61,6 @@ inline fn best_total(candidates: [List<Candidate>], totals: [Score], set: FieldS
     // The first candidate that fits is the best one, and none is of use once they're too poor.
     for at, candidate in candidates[last] {
       invariant is_unbeaten(best, candidates, totals, set, last)
-      invariant is_attained(best, candidates, totals, set)
       invariant every tried in candidates[last][..at] {
         if tried.parents.is_within(others) { before + tried.gain <= best }
       }
@@ -94,9 +91,6 @@ pub fn Search.best_network(self) -> List<Family> {
     }
 
     invariant every family in families { not left.has(family.child) }
-    invariant every j in 0..families.size {
-      every i in 0..j { families[i].child != families[j].child }
-    }
 
     invariant every at, family in families {
       every parent in 0..field_set.capacity {
@@ -106,6 +100,7 @@ pub fn Search.best_network(self) -> List<Family> {
       }
     }
 
+    // These families complete a best network on the fields that are left to a best one on all.
     invariant @leads(left, families, field_set.first(@candidates.size))
     decreases left.bits
 
@@ -166,10 +161,6 @@ fn Search.best_endings(self, set: FieldSet) -> List<Family> {
 
   var endings = List<Family>()
   for child, own in @candidates {
-    invariant every family: Family {
-      if family.child < child and @is_ending(set, family) { endings.has(family) }
-    }
-
     others = set.minus(child)
     before = @totals[others.bits]
     if not set.has(child) or before == impossible { continue }
@@ -196,9 +187,7 @@ fn Search.best_endings(self, set: FieldSet) -> List<Family> {
 fn Search.all_fields(self) -> FieldSet {
   claim result == field_set.first(@candidates.size)
 
-  all = FieldSet.matching(@candidates.size, _ => true)
-  proof field_set.same_members(all, field_set.first(@candidates.size))
-  all
+  FieldSet.matching(@candidates.size, _ => true)
 }
 
 pub spec fn is_candidate(family: Family, candidates: [List<Candidate>]) -> Bool {

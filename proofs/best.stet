@@ -46,8 +46,6 @@ proof fn baseline_grows(
     == baseline(set.minus(last), rules, question)
       + question.scoring().of_field(last, rules[last].required)
 
-  unfold baseline(set, rules, question)
-  unfold baseline(set.minus(last), rules, question)
   sum_differs_at(
     range_list(0, field_set.capacity),
     last,
@@ -72,10 +70,6 @@ proof fn nothing_scores_zero(
 ) {
   claim is_network_on([], set) == (set == FieldSet {})
   claim baseline(FieldSet {}, rules, question) == 0 and search.total(FieldSet {}) == 0
-
-  unfold is_network_on([], set)
-  unfold baseline(FieldSet {}, rules, question)
-  if is_network_on([], set) { field_set.same_members(set, FieldSet {}) }
 }
 
 // A network is one on the other fields, and then a last family whose parents are among those.
@@ -112,10 +106,7 @@ proof fn way_is_network(
     way_is_network(search, rules, question, steps[..steps.size - 1], set.minus(last.child))
     network_splits(steps, set)
     baseline_grows(set, last.child, rules, question)
-    rule_agrees(rules, question, last)
     needs_agree(rules, question, last)
-  } else {
-    nothing_scores_zero(search, set, rules, question)
   }
 }
 
@@ -175,8 +166,6 @@ proof fn allowed_is_network(rules: [ParentRule], question: Question, families: [
   claim question.allows(families)
     == (is_network_on(families, field_set.first(rules.size))
       and every family in families { question.allows_family(family) })
-
-  unfold is_network_on(families, field_set.first(rules.size))
 }
 
 proof fn best_is_right(
@@ -198,7 +187,6 @@ proof fn best_is_right(
       question.score(rival) <= question.score(families)
     }
   } by {
-    allowed_is_network(rules, question, rival)
     total_is_highest(search, rules, question, rival, all)
   }
 }

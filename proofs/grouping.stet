@@ -73,7 +73,6 @@ proof fn row_is_tallied(
     size == weight_of(at, placed.with_item_at(row, group), weights)
   } by {
     weight_after_placing(at, placed, weights, row, group)
-    if at >= before.sizes.size { unused_group_is_empty(at, placed, weights) }
   }
 }
 
@@ -83,26 +82,10 @@ proof fn weight_after_placing(asked: Int, placed: [Int], weights: [Int], row: In
     == weight_of(asked, placed, weights) + if asked == group { weights[row] } else { 0 }
 }
 
-proof fn unused_group_is_empty(group: Int, placed: [Int], weights: [Int]) {
-  require placed.size == weights.size, every used in placed { used != group }
-  claim weight_of(group, placed, weights) == 0
-}
-
 proof fn all_rows_agree(whole: Grouping, sample: Sample) {
   require whole.group_of.size == sample.weights.size, every group in whole.group_of { group == 0 }
   require whole.sizes.size == 1, whole.sizes[0] == sample.weights.sum()
   claim whole.is_by(FieldSet {}, sample)
-}
-
-proof fn split_adds_field(
-  coarser: Grouping,
-  finer: Grouping,
-  set: FieldSet,
-  field: Field,
-  sample: Sample,
-) {
-  require coarser.is_by(set, sample), finer.splits(coarser, field, sample)
-  claim finer.is_by(set.plus(field), sample)
 }
 
 // A sum over the groups is the same as one over the rows.
@@ -149,12 +132,7 @@ proof fn groups_add_up(grouping: Grouping, set: FieldSet, sample: Sample) {
     group => rows.sum(row => grouping.term(row, group, weights)),
   )
   prove rows.sum(row => groups.sum(group => grouping.term(row, group, weights)))
-      == sample.concentration(set) by {
-    unfold sample.concentration(set)
-  }
-
-  prove groups.map(group => sizes[group]) == sizes
-  prove groups.sum(group => sizes[group] * log(sizes[group])) == sizes.sum(size => size * log(size))
+    == sample.concentration(set)
 }
 
 // What a row adds to a group's share of the concentration.

@@ -80,7 +80,5 @@ proof fn needs_agree(rules: [ParentRule], question: Question, family: Family) {
   prove every fewer: FieldSet {
     question.allows_family(Family { child: family.child, parents: fewer })
       == rules[family.child].allows(fewer)
-  } by {
-    rule_agrees(rules, question, Family { child: family.child, parents: fewer })
   }
 }

@@ -107,12 +107,8 @@ proof fn field_is_added(
   } by {
     if set.has(field) {
       spec fewer = set.minus(field)
-      field_set.subset_is_no_larger(fewer, set)
       subsets_are_offered(tariff, fewer, set, child, rule, most_repaid)
-      prove has_options_below(field, fewer, rule)
       prove fewer.plus(field) == set
-    } else {
-      prove has_options_below(field, set, rule)
     }
   }
 }
@@ -140,8 +136,6 @@ proof fn penalty_grows(tariff: Tariff, child: Int, fewer: FieldSet, more: FieldS
     or adds_constants(tariff.category_counts, fewer, more)
 
   combinations_grow(tariff.category_counts, fewer, more)
-  unfold exact.penalty(tariff.price, tariff.category_counts, child, fewer)
-  unfold exact.penalty(tariff.price, tariff.category_counts, child, more)
 }
 
 spec fn adds_constants(counts: [Int], fewer: FieldSet, more: FieldSet) -> Bool {
@@ -164,23 +158,6 @@ proof fn penalty_only_rises(alone: Int, counts: [Int], set: FieldSet) {
   require alone >= 0, every count in counts { count >= 1 }
   claim every done in 0..=counts.size {
     alone <= alone * combinations(counts[..done], set) <= alone * combinations(counts, set)
-  } by {
-    prefix_has_fewer(counts, set, done)
-  }
-}
-
-proof fn prefix_has_fewer(counts: [Int], set: FieldSet, done: Int) {
-  require 0 <= done <= counts.size, every count in counts { count >= 1 }
-  claim 1 <= combinations(counts[..done], set) <= combinations(counts, set)
-
-  combinations_grow(counts[..done], set, set)
-  if done < counts.size { prefix_has_fewer(counts[..counts.size - 1], set, done) }
-}
-
-proof fn every_field_has_a_category(sample: Sample) {
-  require sample.is_valid(), sample.weights.size > 0
-  claim every field, count in sample.category_counts { count >= 1 } by {
-    prove sample.value(0, field) < count
   }
 }
 
@@ -200,8 +177,6 @@ proof fn unoffered_gains_nothing(
 
   claim gain(child, set, rule, scoring) <= 0
 
-  unfold scoring.of_field(child, set)
-  unfold scoring.of_field(child, rule.required)
   penalty_grows(tariff, child, rule.required, set)
   if adds_constants(sample.category_counts, rule.required, set) {
     constants_change_nothing(sample, rule.required, set)
@@ -226,9 +201,6 @@ proof fn constants_change_nothing(sample: Sample, fewer: FieldSet, more: FieldSe
       sample.agree(row, other, fewer) == sample.agree(row, other, more)
     }
   }
-
-  unfold sample.concentration(fewer)
-  unfold sample.concentration(more)
 }
 
 // This is why a log-likelihood is at most 0.
@@ -244,9 +216,6 @@ proof fn finer_is_less_concentrated(sample: Sample, fewer: FieldSet, more: Field
     fewer_are_alike(sample, row, fewer, more)
     log_rises(sample.count_alike(row, more), sample.count_alike(row, fewer), weights.sum())
   }
-
-  unfold sample.concentration(fewer)
-  unfold sample.concentration(more)
 }
 
 proof fn fewer_are_alike(sample: Sample, row: Int, fewer: FieldSet, more: FieldSet) {

@@ -49,7 +49,6 @@ proof fn way_shows_set(search: Search, set: FieldSet, steps: [Family]) {
   claim search.is_on_the_way(set)
 
   way_is_short(search, set, steps, field_set.first(search.candidates.size))
-  unfold search.is_on_the_way(set)
 }
 
 // So a list has room for it.
@@ -71,7 +70,6 @@ proof fn ending_is_in_a_best(search: Search, set: FieldSet, ending: Family) {
 
   spec all = field_set.first(search.candidates.size)
   spec others = set.minus(ending.child)
-  unfold search.is_on_the_way(set)
   total_has_a_way(search, others)
   prove every late: List<Family> {
     if search.leads(set, late, all) { search.is_on_the_way(others) }
@@ -89,7 +87,6 @@ proof fn ending_is_in_a_best(search: Search, set: FieldSet, ending: Family) {
       }
     }
   } by {
-    step_goes_before(search, ending, set, late, all)
     ways_join(search, FieldSet {}, early, others, [ending] + late, all)
     way_shows_links(search, early + ([ending] + late), early.size)
   }
@@ -102,9 +99,6 @@ proof fn way_shows_links(search: Search, families: [Family], at: Int) {
   }
 
   way_is_short(search, FieldSet {}, families, field_set.first(search.candidates.size))
-  prove every parent in 0..field_set.capacity {
-    if families[at].parents.has(parent) { has_parent(families, families[at].child, parent) }
-  }
 }
 
 spec fn Search.has_way_to(self, set: FieldSet) -> Bool {
@@ -179,18 +173,6 @@ proof fn ending_is_noted(
 
   ending_is_in_a_best(search, set, ending)
   prove set.minus(ending.child).bits < set.bits
-  prove every parent in 0..field_set.capacity {
-    possible[ending.child].has(parent)
-      == (was_possible[ending.child].has(parent) or ending.parents.has(parent))
-  }
-
-  prove every other: FieldSet {
-    every family: Family {
-      if is_noted(family, other, was_possible, was_reached) {
-        is_noted(family, other, possible, is_reached)
-      }
-    }
-  }
 }
 
 proof fn retracing_finds_all(search: Search, possible: [FieldSet], is_reached: [Bool]) {
@@ -226,7 +208,6 @@ proof fn way_is_noted(
   }
 
   if steps.last() is some(last) {
-    prove is_noted(last, set, possible, is_reached)
     way_is_noted(search, possible, is_reached, steps[..steps.size - 1], set.minus(last.child))
   }
 }

@@ -82,10 +82,6 @@ proof fn one_more_is_solved(
     if 0 < set.bits <= bits { is_right_for(set, candidates, after) }
   } by {
     prove every last in 0..field_set.capacity {
-      if set.has(last) { set.minus(last).bits < set.bits }
-    }
-
-    prove every last in 0..field_set.capacity {
       if set.has(last) {
         total_in(after, set.minus(last)) == total_in(before, set.minus(last))
       }
@@ -102,8 +98,6 @@ pub proof fn total_is_unbeaten(search: Search, set: FieldSet, last: Field, candi
   require search.candidates[last].has(candidate), candidate.parents.is_within(set.minus(last))
   require search.total(set.minus(last)) >= 0
   claim search.total(set.minus(last)) + candidate.gain <= search.total(set)
-
-  unfold is_right_for(set, search.candidates, search.totals)
 }
 
 proof fn step_goes_before(
@@ -115,12 +109,6 @@ proof fn step_goes_before(
 ) {
   require search.is_ending(from, step), search.leads(from, steps, to)
   claim search.leads(from.minus(step.child), [step] + steps, to)
-
-  prove search.leads(from.minus(step.child), [step], from) by {
-    unfold search.leads(from.minus(step.child), [step], from) 2
-  }
-
-  ways_join(search, from.minus(step.child), [step], from, steps, to)
 }
 
 proof fn ways_join(
@@ -136,6 +124,5 @@ proof fn ways_join(
 
   if late.last() is some(last) {
     ways_join(search, from, early, middle, late[..late.size - 1], to.minus(last.child))
-    prove (early + late)[..early.size + late.size - 1] == early + late[..late.size - 1]
   }
 }

@@ -66,9 +66,6 @@ proof fn tie_is_a_way(
     family_is_matched(search, rules, question, last, set)
     tie_is_a_way(search, rules, question, earlier, others)
     needed_is_candidate(search, rules, question, last)
-    prove search.is_ending(set, last)
-  } else {
-    nothing_scores_zero(search, set, rules, question)
   }
 }
 
@@ -106,8 +103,6 @@ proof fn answers_are_the_best(
   if question.is_answer(rival) {
     best_is_right(search, rules, question, found)
     way_is_network(search, rules, question, found, all)
-    allowed_is_network(rules, question, rival)
-    prove question.score(found) <= question.score(rival)
     tie_is_a_way(search, rules, question, rival, all)
   }
 }
@@ -131,10 +126,6 @@ proof fn reversal_is_possible(
 
   prove every rival: List<Family> { question.is_answer(rival) == search.is_best(rival) } by {
     answers_are_the_best(search, rules, question, found, rival)
-  }
-
-  prove every rival: List<Family> {
-    has_named_link(rival, fields, fields[child], fields[parent]) == has_parent(rival, parent, child)
   }
 }
 
@@ -172,11 +163,6 @@ proof fn unsettled_is_right(
   }
 
   if logs_rise_to(question.records.size) {
-    prove every link: Link {
-      (any counts in tables { counts.field == link.to and counts.parents.has(link.from) })
-        == has_named_link(found, fields, link.from, link.to)
-    }
-
     prove every child in 0..fields.size {
       every parent in 0..fields.size {
         question.could_reverse(Link { from: fields[parent], to: fields[child] })
