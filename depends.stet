@@ -2,7 +2,7 @@
 
 pub module
 
-part proofs/best, proofs/naming, proofs/unsettled
+part proofs/best, proofs/harm, proofs/naming, proofs/unsettled
 
 import ./candidates
 import ./exact { logs_rise_to }
@@ -67,7 +67,11 @@ pub fn learn(records: Records, settings: Settings) -> Network fails Problem {
     every counts in result.tables { counts.cells.sum(cell => cell.count) == records.size }
   }
 
-  // An optional parent is kept only if dropping it would worsen the score.
+  // An optional parent is kept only if dropping it would worsen the score, alone or with others.
+  claim if succeeds {
+    question.loses_by_any_drop(question.families_of(result.tables))
+  }
+
   claim if succeeds {
     every family in question.families_of(result.tables) { question.needs_its_parents(family) }
   }
@@ -87,6 +91,14 @@ pub fn learn(records: Records, settings: Settings) -> Network fails Problem {
     }
   }
 
+  // A direction that the user has fixed is never called unsettled.
+  claim if succeeds and logs_rise_to(records.size) {
+    every link in result.unsettled {
+      not settings.required.has(link)
+        and not settings.forbidden.has(Link { from: link.to, to: link.from })
+    }
+  }
+
   rules = settings.parent_rules(records.fields)
   if records.size == 0 { fail :no_records }
   price = settings.penalty.price(records.size) else fail :invalid_penalty
@@ -103,10 +115,12 @@ pub fn learn(records: Records, settings: Settings) -> Network fails Problem {
 
   proof tables_give_families(question, tables, families)
   proof best_is_right(search, rules, question, families)
+  proof each_link_pays(question, families)
 
   possible_parents = search.possible_parents()
   unsettled = unsettled_links(records.fields, families, possible_parents)
   proof unsettled_is_right(search, rules, question, families, tables, possible_parents, unsettled)
+  proof knowledge_settles(question)
 
   Network { tables, unsettled, score: total_score(columns, families, price) }
 }

@@ -106,3 +106,23 @@ pub spec fn Question.needs_its_parents(self, family: Family) -> Bool {
     }
   }
 }
+
+// Taking out any one link that wasn't required lowers the whole network's score.
+pub spec fn Question.loses_by_any_drop(self, families: [Family]) -> Bool {
+  every at, family in families {
+    every parent in 0..@records.fields.size {
+      if @is_optional(family, parent) {
+        dropped = Family { child: family.child, parents: family.parents.minus(parent) }
+        @score(families.with_item_at(at, dropped)) < @score(families)
+      }
+    }
+  }
+}
+
+pub spec fn Question.is_optional(self, family: Family, parent: Int) -> Bool {
+  fields = @records.fields
+  family.child < fields.size
+    and 0 <= parent < min(fields.size, field_set.capacity)
+    and family.parents.has(parent)
+    and not @settings.required.has(Link { from: fields[parent], to: fields[family.child] })
+}
