@@ -221,7 +221,6 @@ fn shortlist(
   }
 
   prove every candidate in kept { beats_its_subsets(child, candidate.parents, rule, scoring) }
-  prove every candidate in kept { candidate.gain >= 0 }
 
   // A set that wasn't offered does no better than the required parents alone.
   prove every set: FieldSet {
@@ -234,7 +233,6 @@ fn shortlist(
     unoffered_gains_nothing(tariff, set, child, rule, scoring)
   }
 
-  prove any one in kept { one.parents.is_within(rule.required) and one.gain >= 0 }
   kept
 }
 

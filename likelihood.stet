@@ -125,6 +125,8 @@ fn Grouping.split_by(self, columns: Columns, field: Field) -> Grouping {
   spec var placed = range_list(0, @group_of.size).map(_ => -1)
   for code, rows in columns.fields[field] {
     invariant is_tallied(placed, group_of, sizes, sample.weights)
+
+    // The rows of the earlier categories are placed.
     invariant every row, group in placed { (group >= 0) == (sample.value(row, field) < code) }
 
     earlier = sizes.size

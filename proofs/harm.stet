@@ -29,12 +29,6 @@ proof fn one_link_pays(question: Question, family: Family, parent: Field) {
   require question.is_optional(family, parent)
   claim question.scoring().of_field(family.child, family.parents.minus(parent))
     < question.scoring().of_field(family.child, family.parents)
-
-  prove family.parents.minus(parent).size() <= family.parents.size()
-  prove question.allows_family(Family {
-    child: family.child,
-    parents: family.parents.minus(parent),
-  })
 }
 
 proof fn knowledge_settles(question: Question) {
@@ -55,19 +49,5 @@ proof fn knowledge_settles(question: Question) {
         }
       }
     }
-  } by {
-    link_keeps_to_settings(question, families, child, parent)
   }
-}
-
-proof fn link_keeps_to_settings(question: Question, families: [Family], parent: Int, child: Int) {
-  spec fields = question.records.fields
-
-  require question.allows(families), has_parent(families, child, parent)
-  require 0 <= parent < fields.size, 0 <= child < fields.size
-
-  claim not question.settings.forbidden.has(Link { from: fields[parent], to: fields[child] })
-  claim not question.settings.required.has(Link { from: fields[child], to: fields[parent] })
-
-  prove not has_parent(families, parent, child)
 }

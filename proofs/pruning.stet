@@ -179,6 +179,7 @@ proof fn unoffered_gains_nothing(
 
   penalty_grows(tariff, child, rule.required, set)
   if adds_constants(sample.category_counts, rule.required, set) {
+    // Both of the concentrations that make up the likelihood stay the same.
     constants_change_nothing(sample, rule.required, set)
     constants_change_nothing(sample, rule.required.plus(child), set.plus(child))
   } else {

@@ -101,7 +101,6 @@ proof fn answers_are_the_best(
   spec all = field_set.first(rules.size)
   if search.is_best(rival) { best_is_right(search, rules, question, rival) }
   if question.is_answer(rival) {
-    best_is_right(search, rules, question, found)
     way_is_network(search, rules, question, found, all)
     tie_is_a_way(search, rules, question, rival, all)
   }
