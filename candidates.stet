@@ -14,7 +14,7 @@ import ./settings { ParentRule }
 pub data Candidate { parents: FieldSet, gain: Score }
 
 // Returns each field's candidates, best first. `price` is the penalty for each free parameter.
-pub fn for_each_field(
+internal fn for_each_field(
   columns: Columns,
   rules: [ParentRule],
   price: Score,
@@ -43,11 +43,21 @@ pub fn for_each_field(
     tariff.offers(child, rules[child], most_repaid: -baseline.of_family(smallest[child]))
   })
 
+  // Only permitted fields are offered, and those are all in the table.
+  prove every own in offers {
+    every offer in own { offer.parents.is_below(rules.size) }
+  }
+
   var families = List<Family>()
   for child, own in offers {
     invariant every family in families { family.is_among(rules.size) }
 
-    for offer in own { families.push(Family { child, parents: offer.parents }) }
+    for offer in own {
+      // Without this, the proof needs a long search.
+      invariant every family in families { family.is_among(rules.size) }
+
+      families.push(Family { child, parents: offer.parents })
+    }
   }
 
   likelihoods = Likelihoods.measure(columns, families)

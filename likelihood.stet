@@ -23,7 +23,7 @@ pub type Likelihoods {
 }
   claim every set, measured in @concentrations { measured == @sample.concentration(set) }
 
-pub fn Likelihoods.measure(columns: Columns, families: [Family]) -> Likelihoods {
+internal fn Likelihoods.measure(columns: Columns, families: [Family]) -> Likelihoods {
   proved require every family in families { family.is_among(columns.fields.size) }
   claim result.sample == columns.sample
 

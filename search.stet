@@ -25,7 +25,7 @@ pub type Search {
   claim every own in @candidates { is_ranked(own) }
   claim is_solved(@candidates, @totals, @totals.size)
 
-pub fn Search.run(candidates: [List<Candidate>]) -> Search {
+internal fn Search.run(candidates: [List<Candidate>]) -> Search {
   require candidates.size <= field_set.capacity
   proved require every own in candidates { is_ranked(own) }
   claim result.candidates == candidates

@@ -26,6 +26,8 @@ spec fn is_network_on(families: [Family], set: FieldSet) -> Bool {
 spec fn baseline(set: FieldSet, rules: [ParentRule], question: Question) -> Int {
   opaque
 
+  require rules.size <= field_set.capacity
+
   range_list(0, field_set.capacity).sum(field => {
     if field < rules.size and set.has(field) {
       question.scoring().of_field(field, rules[field].required)
@@ -41,7 +43,7 @@ proof fn baseline_grows(
   rules: [ParentRule],
   question: Question,
 ) {
-  require set.has(last), last < rules.size
+  require set.has(last), last < rules.size <= field_set.capacity
   claim baseline(set, rules, question)
     == baseline(set.minus(last), rules, question)
       + question.scoring().of_field(last, rules[last].required)
@@ -68,6 +70,7 @@ proof fn nothing_scores_zero(
   rules: [ParentRule],
   question: Question,
 ) {
+  require rules.size <= field_set.capacity
   claim is_network_on([], set) == (set == FieldSet {})
   claim baseline(FieldSet {}, rules, question) == 0 and search.total(FieldSet {}) == 0
 }

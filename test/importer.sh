@@ -1,0 +1,20 @@
+#!/bin/sh
+# Runs and proves the README's example in a project of its own, as a user would.
+set -eu
+
+package=$PWD
+project=$(mktemp -d)
+trap 'rm -rf "$project"' EXIT
+cd "$project"
+
+stet new . tool empty
+stet add "$package" local/depends
+rm -f src/*.tests
+sed -n '/^```stet/,/^```$/p' "$package/README.md" | grep -v '^```' > src/main.stet
+
+# Each line that prints says what it prints in a comment.
+sed -n 's|.*Console.print.*  // ||p' src/main.stet > expected
+stet run src/main.stet > printed
+test -s expected
+diff expected printed
+stet prove
