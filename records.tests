@@ -46,3 +46,17 @@ test "each cell counts the records that match it" (colors: List<(Color, Color, C
     expect counts.count(row[1], given: [row[2], row[0]]) == rows.count(other => other == row)
   }
 }
+
+test "each cell has its own count, even with more categories than 16 bits can number" {
+  width = 70_000
+  var records = Records.new(["a", "b"])
+  for code in 0..width {
+    for _ in 0..=code % 3 { records.add(["a{code}", "b{code}"]) }
+  }
+
+  counts = records.count_table(1, [0])
+  expect counts.cells.size == width
+  for code in 0..width {
+    expect counts.count("b{code}", given: ["a{code}"]) == code % 3 + 1
+  }
+}
