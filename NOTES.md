@@ -6,7 +6,8 @@
 - **Which score?** The spec only asks for a penalty for complexity. The default is BIC.
 - **When can't the data settle a direction?** Here, when another network that keeps all the rules
   below has the same best score and has the link reversed. So prior knowledge can settle a link, and
-  its neighbors too. A reversal that scores only a little worse still counts as settled.
+  its neighbors too. A reversal that scores only a little worse still counts as settled. So does one
+  that only ties by keeping parents which together just break even, since that breaks rule 4.
 
 ## Rules that must always hold
 1. No field depends on itself, directly or through others.

@@ -62,22 +62,35 @@ memory: 24 fields take 8 s and 280 MB. A penalty near zero with a high limit is 
 few parent sets can be discarded: 16 fields take half a minute.
 
 ## What's proved
-Whenever `learn` returns a network:
+Whenever `learn` returns a network, for any number of fields:
 - Following its links never leads back to the start. Each field has one table, after its parents'.
 - It has every required link and no forbidden one, and no field has more parents than its limit.
 - Each count table adds up exactly to the number of records that were added.
+- Dropping a parent that wasn't required would worsen the score, alone or with others.
 
-Of the parent sets that are scored, one is only kept if it scores better than all its scored subsets,
-and one is only discarded if a subset that's kept does as well.
+These are proved on one condition, which is itself only tested: that the package's logarithm never
+falls from one whole number to the next, up to the number of records.
+- No other network that follows the settings scores better.
+- The unsettled links are just those of its links that another right answer reverses. A right answer
+  follows the settings, has the best score and needs all its optional parents.
+- A link that's required, or whose reverse is forbidden, is never called unsettled.
+
+The score in these claims is defined in exact.stet, and a right answer in question.stet. It's worked
+out from the stored records, and adding a record is proved to count that one and no other. It uses
+the package's own fixed-point logarithm and its rounding of a custom penalty, which the proofs take
+as they are. The proofs don't show that `learn` returns: it could still refuse or panic.
 
 ## What's only tested
-These are compared with a plain search through every graph on up to four fields:
-- No allowed network scores better, and the score is the right one.
-- Dropping an optional parent always worsens the score. Beyond what's proved above, that rests on
-  the right sets being scored, and scored correctly.
-- Exactly the right links are called unsettled.
-- Each cell has the right count.
-- Valid settings are only refused if no network could follow them.
+- The logarithm is close to the real one. It rises at every step up to a million, and at random
+  steps up to four billion.
+- `network.score`, which is a float, is the score of the network that's returned.
+- Each cell has the right count, and `count` and `table_of` find what they're asked for.
+- Valid settings are only refused if no network could follow them, and each refusal gives its reason.
+- The defaults, the order of the results, and which of several best networks is returned.
 
-A script also recovers known networks from a million records of 12 fields, and 10,000 of 24. Indexes
-and overflow are checked at run time.
+Two models that use floats check the score, the cells, the refusals and the proved rules about the
+network. One tries every graph on up to four fields, and the other every set of parents on up to
+twelve. A script also recovers known networks from a million records of 12 fields and from 10,000
+of 24, and checks the unsettled links of a chain of 22. Another runs the example above.
+
+Indexes and overflow are checked at run time.
