@@ -164,24 +164,33 @@ fn Search.best_endings(self, set: FieldSet) -> List<Family> {
     others = set.minus(child)
     before = @totals[others.bits]
     if not set.has(child) or before == impossible { continue }
-    for at, candidate in reverse own {
+    tied = with_gain(own, @totals[set.bits] - before)
+    for at, candidate in reverse tied {
       invariant every family: Family {
         if family.child < child and @is_ending(set, family) { endings.has(family) }
       }
 
-      invariant every done in own[at..] {
-        if before + done.gain == @total(set) and done.parents.is_within(others) {
-          endings.has(Family { child, parents: done.parents })
-        }
+      invariant every done in tied[at..] {
+        if done.parents.is_within(others) { endings.has(Family { child, parents: done.parents }) }
       }
 
-      if before + candidate.gain == @totals[set.bits] and candidate.parents.is_within(others) {
+      if candidate.parents.is_within(others) {
         endings.push(Family { child, parents: candidate.parents })
       }
     }
   }
 
   endings
+}
+
+// Returns the candidates that gain just this much. They're ranked, so these are side by side.
+fn with_gain(own: [Candidate], gain: Score) -> [Candidate] {
+  proved require is_ranked(own)
+  claim every one in result { one.gain == gain and own.has(one) }
+  claim every one in own { one.gain != gain or result.has(one) }
+
+  rest = own[own.partition_point(one => one.gain > gain)..]
+  rest[..rest.partition_point(one => one.gain == gain)]
 }
 
 fn Search.all_fields(self) -> FieldSet {
