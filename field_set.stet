@@ -36,6 +36,19 @@ pub fn FieldSet.minus(self, field: Field) -> FieldSet {
   FieldSet { bits: @bits & ~(u32(1) << field) }
 }
 
+pub fn FieldSet.among(self, other: FieldSet) -> FieldSet {
+  claim every field in 0..capacity { result.has(field) == (@has(field) and other.has(field)) }
+  claim result.bits <= other.bits
+
+  FieldSet { bits: @bits & other.bits }
+}
+
+pub fn FieldSet.without(self, other: FieldSet) -> FieldSet {
+  claim every field in 0..capacity { result.has(field) == (@has(field) and not other.has(field)) }
+
+  FieldSet { bits: @bits & ~other.bits }
+}
+
 pub fn FieldSet.is_within(self, outer: FieldSet) -> Bool {
   claim result == every field in 0..capacity { not @has(field) or outer.has(field) }
   claim if result { @bits <= outer.bits }
@@ -91,5 +104,8 @@ test "a set agrees with a list of its members" (fields: List<Field>, other: Fiel
   expect set.members() == distinct and set.size() == distinct.size
   expect set.plus(other).has(other) and not set.minus(other).has(other)
   expect set.minus(other).is_within(set)
+  alone = FieldSet {}.plus(other)
+  expect set.without(alone) == set.minus(other)
+  expect set.among(alone) == if set.has(other) { alone } else { FieldSet {} }
   expect set.plus(other).is_within(set) == fields.has(other)
 }

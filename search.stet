@@ -6,14 +6,11 @@
 
 part proofs/retracing, proofs/totals
 
+import ./best_gain { BestGains, impossible }
 import ./candidates { Candidate, is_ranked }
 import ./field_set { Field, FieldSet }
 import ./score { Score }
 import ./likelihood { Family }
-
-// The total of a set that lacks a required parent of one of its fields. A real total is never
-// negative, since the required parents alone gain 0.
-const impossible: Score = -1
 
 pub type Search {
   // Each field's candidates, best first.
@@ -30,14 +27,16 @@ internal fn Search.run(candidates: [List<Candidate>]) -> Search {
   proved require every own in candidates { is_ranked(own) }
   claim result.candidates == candidates
 
+  // With half the fields in them, the tables are both small and seldom filled.
+  var gains = candidates.map(own => BestGains.new(own, width: candidates.size / 2))
   var totals = List.filled(1 << candidates.size, impossible)
   totals[0] = 0
   for bits in 1..totals.size {
     // A set's subsets have lower indexes, so their totals are known by now.
-    invariant is_solved(candidates, totals, bits)
+    invariant is_solved(candidates, totals, bits) and are_for(gains, candidates)
 
     spec before = totals
-    totals[bits] = best_total(candidates, totals, FieldSet { bits: u32(bits) })
+    totals[bits] = best_total(candidates, edit gains, totals, FieldSet { bits: u32(bits) })
     proof one_more_is_solved(candidates, before, totals, bits)
   }
 
@@ -45,29 +44,30 @@ internal fn Search.run(candidates: [List<Candidate>]) -> Search {
 }
 
 // Works out a set's total from those of its subsets.
-inline fn best_total(candidates: [List<Candidate>], totals: [Score], set: FieldSet) -> Score {
+inline fn best_total(
+  candidates: [List<Candidate>],
+  edit gains: [BestGains],
+  totals: [Score],
+  set: FieldSet,
+) -> Score {
   proved require every own in candidates { is_ranked(own) }
-  proved require candidates.size <= field_set.capacity
+  proved require candidates.size <= field_set.capacity and are_for(gains, candidates)
+  claim are_for(gains, candidates)
   claim is_unbeaten(result, candidates, totals, set, candidates.size)
   claim is_attained(result, candidates, totals, set)
 
   var best = impossible
   for last in 0..candidates.size {
+    invariant are_for(gains, candidates)
+    invariant is_unbeaten(best, candidates, totals, set, last)
+    invariant is_attained(best, candidates, totals, set)
+
     if not set.has(last) { continue }
     others = set.minus(last)
     before = totals[others.bits]
     if before == impossible { continue }
-
-    // The first candidate that fits is the best one, and none is of use once they're too poor.
-    for at, candidate in candidates[last] {
-      invariant is_unbeaten(best, candidates, totals, set, last)
-      invariant every tried in candidates[last][..at] {
-        if tried.parents.is_within(others) { before + tried.gain <= best }
-      }
-
-      if before + candidate.gain <= best { break }
-      if candidate.parents.is_within(others) { best = before + candidate.gain }
-    }
+    gain = gains[last].within(others)
+    if gain != impossible { best = max(best, before + gain) }
   }
 
   best

@@ -4,6 +4,11 @@ part of search
 
 spec fn total_in(totals: [Score], set: FieldSet) -> Int { totals.get(set.bits) else impossible }
 
+spec fn are_for(gains: [BestGains], candidates: [List<Candidate>]) -> Bool {
+  gains.size == candidates.size
+    and every field, own in gains { own.candidates == candidates[field] }
+}
+
 // The set's other fields have a network, and they include these parents.
 spec fn can_end(totals: [Score], set: FieldSet, last: Int, parents: FieldSet) -> Bool {
   0 <= last < field_set.capacity

@@ -1,0 +1,16 @@
+type SmallSet = u32 where it < 64
+type Width = Int where 0 <= it <= 6
+
+test "the best gain is the one that a walk finds, in whatever order the sets are asked for" (
+  listed: List<(SmallSet, u8)>,
+  asked: List<SmallSet>,
+  width: Width,
+) {
+  candidates = listed.map(((bits, gain)) => Candidate { parents: FieldSet { bits }, gain })
+  var gains = BestGains.new(candidates, width)
+  for bits in asked {
+    set = FieldSet { bits }
+    usable = candidates.filter(one => one.parents.is_within(set))
+    expect gains.within(set) == (usable.map(one => one.gain).max() else impossible)
+  }
+}
