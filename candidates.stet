@@ -1,6 +1,6 @@
 // Scores each field's possible sets of parents, and discards those that a smaller set beats.
 
-part proofs/pruning
+part proofs/discarding, proofs/pruning
 
 import ./exact { Sample, Scoring, combinations, log, logs_rise_to }
 import ./field_set { Field, FieldSet }
@@ -213,6 +213,7 @@ fn shortlist(
     }
   }
 
+  proof menu_has_no_gaps(tariff, all, child, rule, most_repaid)
   kept = discard_beaten(all)
 
   // Every allowed subset of an offer was offered too, so a set that's kept has beaten them all.
@@ -270,6 +271,7 @@ fn scored(
 
 // Keeps the candidates that score better than all their subsets, best first. A subset wins a tie.
 fn discard_beaten(candidates: [Candidate]) -> List<Candidate> {
+  proved require has_no_gaps(candidates)
   claim every candidate in result { candidates.has(candidate) }
   claim every j in 0..result.size {
     every i in 0..j { result[i].gain >= result[j].gain }
@@ -287,17 +289,34 @@ fn discard_beaten(candidates: [Candidate]) -> List<Candidate> {
   // Nothing is lost: wherever a discarded set could be used, one that's kept does as well.
   claim every other in candidates { is_covered(other, result) }
 
-  ranked = candidates.sorted_by(candidate => (-candidate.gain, candidate.parents.bits))
+  // For each set so far, the best gain of it and its subsets. So a set only has to be compared with
+  // those that have one parent fewer.
+  var best = Map<FieldSet, Score>()
   var kept = List<Candidate>()
-  for at, candidate in ranked {
-    invariant every one in kept { ranked[..at].has(one) }
+  subsets_first = candidates.sorted_by(candidate => candidate.parents.bits)
+  for at, candidate in subsets_first {
+    invariant every i in 0..at { best.has(subsets_first[i].parents) }
+    invariant every set, gain in best { is_top(gain, set, candidates, kept) }
+    invariant every one in kept { candidates.has(one) and beats_subsets_in(one, candidates) }
 
-    invariant every i in 0..at { is_covered(ranked[i], kept) }
+    prove every one in candidates {
+      if one.parents.bits < candidate.parents.bits { best.has(one.parents) }
+    }
 
-    if not kept.any(better => better.parents.is_within(candidate.parents)) { kept.push(candidate) }
+    parents = candidate.parents
+    rival = parents.members().filter_map(parent => best.get(parents.minus(parent))).max()
+    proof rival_is_top(rival, candidate, candidates, best, kept)
+    if rival is some(gain) and gain >= candidate.gain {
+      best[parents] = gain
+    } else {
+      best[parents] = candidate.gain
+      kept.push(candidate)
+    }
   }
 
-  kept
+  prove every other in candidates { best.has(other.parents) }
+  prove every other in candidates { is_covered(other, kept) }
+  kept.sorted_by(candidate => (-candidate.gain, candidate.parents.bits))
 }
 
 spec fn is_covered(candidate: Candidate, kept: [Candidate]) -> Bool {
