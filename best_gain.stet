@@ -48,14 +48,7 @@ fn tabulate(candidates: [Candidate], low: FieldSet, high: FieldSet) -> List<Scor
   claim is_table(result, candidates, low, high)
 
   var gains = List.filled(Int(low.bits) + 1, impossible)
-  for at, candidate in candidates {
-    invariant gains.size == Int(low.bits) + 1 and are_attained(gains, candidates, low, high)
-    invariant every done in candidates[..at] {
-      if done.parents.without(low).is_within(high) {
-        done.gain <= gains[done.parents.among(low).bits]
-      }
-    }
-
+  for candidate in candidates {
     if candidate.parents.without(low).is_within(high) {
       slot = candidate.parents.among(low).bits
       gains[slot] = max(gains[slot], candidate.gain)
@@ -71,7 +64,6 @@ fn tabulate(candidates: [Candidate], low: FieldSet, high: FieldSet) -> List<Scor
 
     if not low.has(field) { continue }
     for bits in 0..gains.size {
-      invariant gains.size == Int(low.bits) + 1 and are_attained(gains, candidates, low, high)
       invariant every set: FieldSet { has_spread(gains, candidates, low, high, set, field) }
       invariant every set: FieldSet {
         if set.bits < bits { has_spread(gains, candidates, low, high, set, field + 1) }

@@ -207,12 +207,6 @@ fn shortlist(
     candidate.gain == gain(child, candidate.parents, rule, scoring)
   }
 
-  prove every set: FieldSet {
-    if tariff.is_offered(set, child, rule, most_repaid) {
-      any one in all { one.parents == set }
-    }
-  }
-
   proof menu_has_no_gaps(tariff, all, child, rule, most_repaid)
   kept = discard_beaten(all)
 

@@ -58,10 +58,6 @@ inline fn best_total(
 
   var best = impossible
   for last in 0..candidates.size {
-    invariant are_for(gains, candidates)
-    invariant is_unbeaten(best, candidates, totals, set, last)
-    invariant is_attained(best, candidates, totals, set)
-
     if not set.has(last) { continue }
     others = set.minus(last)
     before = totals[others.bits]

@@ -63,7 +63,6 @@ proof fn menu_has_no_gaps(
     }
   } by {
     if not rule.required.has(parent) {
-      prove one.parents.minus(parent).size() <= one.parents.size()
       subsets_are_offered(tariff, one.parents.minus(parent), one.parents, child, rule, most_repaid)
     }
   }
@@ -108,10 +107,6 @@ proof fn rival_is_top(
     }
   } by {
     if other.parents != parents and other.parents.is_within(parents) {
-      prove any parent in 0..field_set.capacity {
-        parents.has(parent) and not other.parents.has(parent)
-      }
-
       prove every parent in 0..field_set.capacity {
         if parents.has(parent) and not other.parents.has(parent) {
           parents.minus(parent).bits < parents.bits

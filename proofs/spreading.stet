@@ -89,10 +89,6 @@ proof fn entry_is_spread(
 
   claim are_attained(after, candidates, low, high)
   claim has_spread(after, candidates, low, high, set, field + 1)
-
-  prove every one in candidates {
-    if fits(one, low, high, set.minus(field)) { fits(one, low, high, set) }
-  }
 }
 
 proof fn spreading_ends(gains: [Score], candidates: [Candidate], low: FieldSet, high: FieldSet) {
@@ -106,7 +102,6 @@ proof fn spreading_ends(gains: [Score], candidates: [Candidate], low: FieldSet, 
   prove every set: FieldSet {
     if set.without(low) == high { is_best_gain(gains[set.among(low).bits], candidates, set) }
   } by {
-    prove has_spread(gains, candidates, low, high, set.among(low), field_set.capacity)
     prove every one in candidates {
       if set.without(low) == high {
         fits(one, low, high, set.among(low)) == one.parents.is_within(set)
