@@ -54,12 +54,15 @@ run `tmp/demo demo/garden.csv`.
 
 `learn` fails with a `Problem` that says what's wrong if there are no records, a name or the penalty
 is invalid, the table is too wide, or no network could follow the settings. A link shows statistical
-dependence, which needn't be a cause.
+dependence, which needn't be a cause. Only an exact tie makes a link unsettled, so with few records
+a direction can look settled by chance.
 
 With up to three parents each, a dozen fields take about 0.04 s for 10,000 records, and 1 s for a
 million (11 s with no limit on parents). Each further field about doubles the search's time and
-memory: 24 fields take 8 s and 280 MB. A penalty near zero with a high limit is far slower, since
-few parent sets can be discarded: 16 fields take half a minute.
+memory: with 10,000 records, 24 fields take 5 to 17 s and 280 MB, or up to 25 s with five parents
+each. On a wide table, a high limit costs far more, since so many parent sets have to be scored.
+With no limit, 24 fields take 2.5 minutes and 2.7 GB, and with no penalty either, 20 fields take a
+minute. `max_fields` doesn't limit that work, and running out of memory ends the program.
 
 ## What's proved
 Whenever `learn` returns a network, for any number of fields:
@@ -76,7 +79,7 @@ falls from one whole number to the next, up to the number of records.
 - A link that's required, or whose reverse is forbidden, is never called unsettled.
 
 The score in these claims is defined in exact.stet, and a right answer in question.stet. It's worked
-out from the stored records, and adding a record is proved to count that one and no other. It uses
+out from the stored records, and `Records.add` is proved to count its record and no other. It uses
 the package's own fixed-point logarithm and its rounding of a custom penalty, which the proofs take
 as they are. The proofs don't show that `learn` returns: it could still refuse or panic.
 
@@ -86,11 +89,15 @@ as they are. The proofs don't show that `learn` returns: it could still refuse o
 - `network.score`, which is a float, is the score of the network that's returned.
 - Each cell has the right count, and `count` and `table_of` find what they're asked for.
 - Valid settings are only refused if no network could follow them, and each refusal gives its reason.
-- The defaults, the order of the results, and which of several best networks is returned.
+- `Records.of` stores the rows that it's given. Only their number is proved.
+- The defaults, the order of the results, that they list nothing twice, and which of several best
+  networks is returned.
+- The work stays within one budget on 13 fields, whatever depends on what.
 
 Two models that use floats check the score, the cells, the refusals and the proved rules about the
 network. One tries every graph on up to four fields, and the other every set of parents on up to
 twelve. A script also recovers known networks from a million records of 12 fields and from 10,000
-of 24, and checks the unsettled links of a chain of 22. Another runs the example above.
+of 24, and checks the unsettled links of a chain of 22. A second limits the time that two crowded
+tables take, and a third runs the example above.
 
 Indexes and overflow are checked at run time.

@@ -20,7 +20,8 @@ pub data Settings {
   forbidden: List<Link> = [],
   penalty: Penalty = :bic,
   // The search takes 17 bytes for each subset of the fields, which is 285 MB at 24 fields. This
-  // limit keeps a wide table from using up the machine's memory by surprise.
+  // limit keeps that from using up the machine's memory by surprise. Scoring the sets of parents
+  // takes more, which grows with `max_parents`.
   max_fields: FieldCount = 24,
 }
 
