@@ -1,25 +1,6 @@
 # Notes
 
 ## Open questions about the spec
-- **Is "a limit on parents per field" one number, or one for each field?** Both are offered:
-  `max_parents` covers every field, and `parent_limits` replaces it for the fields that it names.
-- **Which score?** The spec only asks for a penalty for complexity. The default is BIC.
-- **When can't the data settle a direction?** Here, when another network that keeps all the rules
-  below has the same best score and has the link reversed. So prior knowledge can settle a link, and
-  its neighbors too. That leaves the next two questions.
-- **Should a reversal that scores only a little worse count as unsettled?** Today it doesn't. Records
-  drawn from a chain of four fields can't truly settle any direction, yet some link was called
-  settled in 19% of samples of 30 records, 11% of 100, 1% of 300 and none of 1,000. The alternative
-  is a setting for the margin that a direction has to win by.
-- **Should a reversal count if it only ties by keeping parents that just break even?** Today it
-  doesn't, since that network breaks rule 4. Take the fields a, c and b, where c is "a or b" and each
-  pair of a and b comes once. With no penalty and a -> c required, a -> b is called settled, though
-  requiring b -> a scores the same. In 40,000 small random cases, this only came up with no penalty.
-  The alternative is to count every network with the best score, which with no penalty leaves nearly
-  every link unsettled.
-- **Should `learn` refuse a search that's too large?** Today only `max_fields` is checked. A high
-  parent limit on a wide table can take minutes and gigabytes, and 32 fields need over 70 GB. The
-  alternative is a setting for the most parent sets to score, and a `Problem` for exceeding it.
 - **Should a table's `count` fail, and not panic, when `given` has the wrong size?** The parents are
   learned, so a call that suits one set of records can panic on the next. Today the caller has to
   look at `parents` first. The alternative is to take the parents' values by name.
@@ -35,6 +16,11 @@
 6. I'm told of every link that could as well point the other way, and of no other.
 
 ## Other rules
+- There's a general limit on parents, and limits for particular fields. BIC is the default penalty.
+- A link is unsettled when another network that keeps rules 1 to 5 ties exactly and has it reversed.
+  There's no margin. A reversal that ties only by keeping parents that just break even doesn't
+  count, since that network breaks rule 4. Prior knowledge can settle a link, and its neighbors too.
+- `max_fields` is the only limit on the size of a search. README.md says what a large one costs.
 - Every distinct text is a category, even an empty one. Nothing is trimmed or treated as missing.
 - A field's categories are the ones seen in the records. It has (categories - 1) free parameters for
   each combination of its parents' categories, whether or not that combination was seen.

@@ -62,7 +62,8 @@ million (11 s with no limit on parents). Each further field about doubles the se
 memory: with 10,000 records, 24 fields take 5 to 17 s and 280 MB, or up to 25 s with five parents
 each. On a wide table, a high limit costs far more, since so many parent sets have to be scored.
 With no limit, 24 fields take 2.5 minutes and 2.7 GB, and with no penalty either, 20 fields take a
-minute. `max_fields` doesn't limit that work, and running out of memory ends the program.
+minute. 32 fields need over 70 GB. `max_fields` only limits the width, and not the work, and running
+out of memory ends the program.
 
 ## What's proved
 Whenever `learn` returns a network, for any number of fields:
