@@ -28,3 +28,19 @@ test "a category that was never seen counts 0, and not what the next cell does" 
   expect shoes.count("clean", given: ["damp"]) == 0
   expect shoes.count("soaked", given: ["wet"]) == 0
 }
+
+// 40 records have muddy shoes and a wet lawn, but here the shoes depend on the rain.
+test "a value for another field isn't taken for the parent's" {
+  days: List<List<Text>> = [["yes", "wet", "muddy"], ["no", "wet", "clean"], ["no", "dry", "clean"]]
+  records = Records.of(["rain", "lawn", "shoes"], days.flat_map(day => List.filled(40, day)))
+  shoes = learned_table(records, "shoes")
+  expect shoes.parents == ["rain"]
+  expect shoes.count("muddy", given: ["wet"]) == 40
+}
+
+test "a question about a parent that wasn't learned doesn't stop the caller" {
+  records = Records.of(["shoes", "lawn", "rain"], garden_rows().map(row => row.reversed()))
+  shoes = learned_table(records, "shoes")
+  expect shoes.parents == []
+  expect shoes.count("muddy", given: ["wet"]) == 40
+}
