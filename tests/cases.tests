@@ -69,13 +69,13 @@ pub fn Case.allows(self, links: [Link]) -> Bool {
     and not has_cycle(links)
 }
 
-fn Case.values(self, row: [Text], fields: [Text]) -> List<Text> {
-  fields.map(field => row[@fields.find(field) else panic("it's a field")])
+pub fn Case.value_of(self, row: [Text], field: Text) -> Text {
+  row[@fields.find(field) else panic("it's a field")]
 }
 
 pub fn Case.tally(self, fields: [Text]) -> Map<List<Text>, Int> {
   var counts = Map<List<Text>, Int>()
-  for row in @rows { counts.increment(@values(row, fields)) }
+  for row in @rows { counts.increment(fields.map(field => @value_of(row, field))) }
   counts
 }
 
