@@ -1,9 +1,7 @@
 # Notes
 
 ## Open questions about the spec
-- **Should a table's `count` fail, and not panic, when `given` has the wrong size?** The parents are
-  learned, so a call that suits one set of records can panic on the next. Today the caller has to
-  look at `parents` first. The alternative is to take the parents' values by name.
+None.
 
 ## Rules that must always hold
 1. No field depends on itself, directly or through others.
@@ -14,6 +12,9 @@
    dropped alone or with others that I didn't require.
 5. No network that follows my instructions scores better than the one I get.
 6. I'm told of every link that could as well point the other way, and of no other.
+7. A count that I'm given is exactly the number of my records that match what I asked, whichever
+   parents were learned.
+8. No question that I put to a count table stops my program.
 
 ## Other rules
 - There's a general limit on parents, and limits for particular fields. BIC is the default penalty.
@@ -33,4 +34,5 @@
 - A table's parents are in the order of the fields, and its cells are sorted by their texts' bytes.
 - Repeating a link is harmless, and so is forbidding a link from a field to itself. Requiring one is
   refused as a cycle.
-- A table's `count` takes one `given` value for each parent, and panics on any other number.
+- `count` refuses a parent that's named twice, even with the same category. If it's also given a name
+  that isn't a parent, it reports that one.

@@ -29,8 +29,14 @@ fn main() {
   informed = learn(records, Settings { max_parents: 2, required: [Link { from: "rain", to: "lawn" }] })
   Console.print("{informed.unsettled.size} unsettled")  // 0 unsettled
 
+  // The parents are learned, so on other records lawn may not be one, and then `count` fails.
   shoes = informed.table_of("shoes") else panic("every field has a table")
-  Console.print("{shoes.count("muddy", given: ["wet"])} of {shoes.total()}")  // 40 of 120
+  muddy = shoes.count("muddy", given: [("lawn", "wet")]) catch problem {
+    Log.line("{problem}")
+    return
+  }
+
+  Console.print("{muddy} of {shoes.total()}")  // 40 of 120
 }
 ```
 
@@ -56,6 +62,14 @@ run `tmp/demo demo/garden.csv`.
 is invalid, the table is too wide, or no network could follow the settings. A link shows statistical
 dependence, which needn't be a cause. Only an exact tie makes a link unsettled, so with few records
 a direction can look settled by chance.
+
+A table's `count(value, given)` returns the number of records that have the value and all that's
+given. `given` pairs parents' names with categories, in any order, and a parent that's left out may
+have any category. What was never seen counts 0. Naming every parent finds one cell by bisection,
+and naming fewer reads all the cells. It fails with a `CountError`:
+- `:not_a_parent(NotAParent { name, field, parents })` for the first name that isn't one of the
+  table's parents, such as a misspelled one or the table's own field
+- `:repeated_parent(name)` if a parent is named twice
 
 With up to three parents each, a dozen fields take about 0.04 s for 10,000 records, and 1 s for a
 million (11 s with no limit on parents). Each further field about doubles the search's time and

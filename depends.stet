@@ -20,6 +20,8 @@ pub type RecordsError = records.RecordsError
 pub type WrongSize = records.WrongSize
 pub type CountTable = records.CountTable
 pub type Cell = records.Cell
+pub type CountError = records.CountError
+pub type NotAParent = records.NotAParent
 
 pub type Settings = settings.Settings
 pub type Link = settings.Link

@@ -42,16 +42,64 @@ pub data CountTable { field: Text, parents: List<Text>, cells: List<Cell> }
 // `given` has one category for each of the table's parents, in their order.
 pub data Cell { given: List<Text>, value: Text, count: Int }
 
-// Returns the number of records that have this value and these parents' values.
-pub fn CountTable.count(self, value: Str, given: [Text] = []) -> Int {
-  require given.size == @parents.size
+pub type CountError = not_a_parent(NotAParent) | repeated_parent(Text)
 
+// `name` was given to the table of `field`, which has only these parents.
+pub data NotAParent { name: Text, field: Text, parents: List<Text> }
+
+pub CountError is Shown {
+  fn text(self) -> Text {
+    match self {
+      :not_a_parent(NotAParent { name, field, parents }) => {
+        listed = if parents.is_empty() { "no parents" } else { "only {parents.join(", ")}" }
+        "{name} isn't a parent of {field}, which has {listed}"
+      }
+      :repeated_parent(name) => "{name} is given more than once"
+    }
+  }
+}
+
+// Returns the number of records that have this value and all that's given. `given` pairs a parent's
+// name with a category, as in `[("lawn", "wet")]`, in any order. A parent that's left out may have
+// any category. It fails at the first name that isn't a parent, or else at one that's repeated.
+pub fn CountTable.count(self, value: Str, given: [(Text, Text)] = []) -> Int fails CountError {
+  wanted = @wanted_categories(given)
+  if wanted.all(category => category is not none) {
+    @count_in_cell(value, wanted.filter_map(category => category))
+  } else {
+    @cells.sum(cell => if cell.matches(value, wanted) { cell.count } else { 0 })
+  }
+}
+
+// Returns the category that's given for each parent, in the parents' order.
+fn CountTable.wanted_categories(self, given: [(Text, Text)]) -> List<Text?> fails CountError {
+  if given.first_where(((name, _)) => not @parents.has(name)) is some((name, _)) {
+    fail :not_a_parent(NotAParent { name, field: @field, parents: @parents })
+  }
+
+  for at, (name, _) in given {
+    if given[..at].any(((earlier, _)) => earlier == name) { fail :repeated_parent(name) }
+  }
+
+  @parents.map(parent => given.first_where(((name, _)) => name == parent)?.1)
+}
+
+fn CountTable.count_in_cell(self, value: Str, given: [Text]) -> Int {
   at = @cells.partition_point(cell => (cell.given[..], cell.value[..]) < (given, value))
   if @cells.get(at) is some(cell) and cell.given == given and cell.value == value {
     cell.count
   } else {
     0
   }
+}
+
+fn Cell.matches(self, value: Str, wanted: [Text?]) -> Bool {
+  if @value != value { return false }
+  for at, category in wanted {
+    if category is not none and @given.get(at) != category { return false }
+  }
+
+  true
 }
 
 pub fn CountTable.total(self) -> Int { @cells.sum(cell => cell.count) }

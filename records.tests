@@ -43,7 +43,8 @@ test "each cell counts the records that match it" (colors: List<(Color, Color, C
   counts = Records.of(["a", "b", "c"], rows).count_table(1, [2, 0])
   expect counts.total() == rows.size
   for row in rows {
-    expect counts.count(row[1], given: [row[2], row[0]]) == rows.count(other => other == row)
+    given: List<(Text, Text)> = [("a", row[0]), ("c", row[2])]
+    expect counts.count(row[1], given) == rows.count(other => other == row)
   }
 }
 
@@ -57,6 +58,6 @@ test "each cell has its own count, even with more categories than 16 bits can nu
   counts = records.count_table(1, [0])
   expect counts.cells.size == width
   for code in 0..width {
-    expect counts.count("b{code}", given: ["a{code}"]) == code % 3 + 1
+    expect counts.count("b{code}", given: [("a", "a{code}")]) == code % 3 + 1
   }
 }

@@ -1,6 +1,7 @@
 // Puts questions to the count tables of learned networks.
 
-import depends { CountTable, Link, Records, Settings, learn }
+import depends { CountError, CountTable, Link, NotAParent, Records, Settings, learn }
+import ./helpers { link }
 
 fn garden_rows() -> List<List<Text>> {
   days: List<List<Text>> = [
@@ -23,10 +24,43 @@ fn learned_table(records: Records, field: Str, required: [Link] = []) -> CountTa
   network.table_of(field) else panic("every field has a table")
 }
 
-test "a category that was never seen counts 0, and not what the next cell does" {
+fn not_a_parent_of_shoes(name: Text, parents: [Text]) -> CountError {
+  :not_a_parent(NotAParent { name, field: "shoes", parents })
+}
+
+test "a parent is given by name, or left out" {
   shoes = learned_table(garden(), "shoes")
-  expect shoes.count("clean", given: ["damp"]) == 0
-  expect shoes.count("soaked", given: ["wet"]) == 0
+  expect shoes.parents == ["lawn"]
+  expect shoes.count("muddy", given: [("lawn", "wet")]) == 40
+  expect shoes.count("muddy", given: [("lawn", "dry")]) == 0
+  expect shoes.count("muddy") == 40 and shoes.count("clean") == 80
+}
+
+test "any of the parents may be given, in any order" {
+  shoes = learned_table(garden(), "shoes", [link("rain", "shoes"), link("lawn", "shoes")])
+  expect shoes.count("clean", given: [("rain", "no"), ("lawn", "wet")]) == 20
+  expect shoes.count("clean", given: [("lawn", "wet"), ("rain", "no")]) == 20
+  expect shoes.count("clean", given: [("lawn", "wet")]) == 40
+  expect shoes.count("clean", given: [("rain", "no")]) == 60
+  expect shoes.count("clean", given: [("rain", "yes"), ("lawn", "dry")]) == 0
+}
+
+test "a category that was never seen counts 0, and not what the next cell does" {
+  shoes = learned_table(garden(), "shoes", each(List<Link>(), [
+    link("rain", "shoes"),
+    link("lawn", "shoes"),
+  ]))
+  expect shoes.count("clean", given: [("lawn", "damp")]) == 0
+  expect shoes.count("soaked", given: [("lawn", "wet")]) == 0
+  expect shoes.count("dusty", given: [("lawn", "wet")]) == 0
+}
+
+test "the empty text is a category, and doesn't stand for any" {
+  rows = List<List<Text>>.filled(3, ["", "x"]) + [["p", "x"], ["p", "y"], ["p", "y"]]
+  b = learned_table(Records.of(["a", "b"], rows), "b", [link("a", "b")])
+  expect b.count("x", given: [("a", "")]) == 3
+  expect b.count("x", given: [("a", "p")]) == 1
+  expect b.count("x") == 4
 }
 
 // 40 records have muddy shoes and a wet lawn, but here the shoes depend on the rain.
@@ -35,12 +69,49 @@ test "a value for another field isn't taken for the parent's" {
   records = Records.of(["rain", "lawn", "shoes"], days.flat_map(day => List.filled(40, day)))
   shoes = learned_table(records, "shoes")
   expect shoes.parents == ["rain"]
-  expect shoes.count("muddy", given: ["wet"]) == 40
+  expect shoes.count("muddy", given: [("lawn", "wet")]) fails not_a_parent_of_shoes("lawn", [
+    "rain",
+  ])
+  expect shoes.count("muddy", given: [("rain", "yes")]) == 40
 }
 
 test "a question about a parent that wasn't learned doesn't stop the caller" {
   records = Records.of(["shoes", "lawn", "rain"], garden_rows().map(row => row.reversed()))
   shoes = learned_table(records, "shoes")
   expect shoes.parents == []
-  expect shoes.count("muddy", given: ["wet"]) == 40
+  expect shoes.count("muddy", given: [("lawn", "wet")]) fails not_a_parent_of_shoes("lawn", [])
+  expect learned_table(records, "lawn").count("wet", given: [("shoes", "muddy")]) == 40
+}
+
+test "the first name that isn't a parent is refused, whatever else is given" {
+  shoes = learned_table(garden(), "shoes")
+  refusals: List<(List<(Text, Text)>, Text)> = [
+    ([("Lawn", "wet")], "Lawn"),
+    ([("shoes", "muddy")], "shoes"),
+    ([("lawn", "damp"), ("rain", "yes"), ("sun", "out")], "rain"),
+    ([("sun", "out"), ("rain", "yes")], "sun"),
+    ([("lawn", "wet"), ("lawn", "wet"), ("sun", "out")], "sun"),
+  ]
+
+  for (given, name) in refusals {
+    expect shoes.count(each("muddy", "soaked"), given) fails not_a_parent_of_shoes(name, ["lawn"])
+  }
+}
+
+test "a parent can't be given twice, even with the same category" {
+  shoes = learned_table(garden(), "shoes", [link("rain", "shoes"), link("lawn", "shoes")])
+  again = ("lawn", each("wet", "dry", "damp"))
+  expect shoes.count("muddy", given: [("lawn", "wet"), again]) fails :repeated_parent("lawn")
+  expect shoes.count("muddy", given: [
+    again,
+    ("rain", "no"),
+    ("lawn", "wet"),
+  ]) fails :repeated_parent("lawn")
+}
+
+test "a refusal says what's wrong" {
+  expect "{not_a_parent_of_shoes("sun", ["rain", "lawn"])}"
+    == "sun isn't a parent of shoes, which has only rain, lawn"
+  expect "{not_a_parent_of_shoes("sun", [])}" == "sun isn't a parent of shoes, which has no parents"
+  expect "{CountError.repeated_parent("lawn")}" == "lawn is given more than once"
 }

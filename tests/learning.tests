@@ -5,7 +5,7 @@ test "a field that only bears on another through a third isn't linked to it" {
   network = learn(chain(), Settings { max_parents: each(1, 2, 99) })
   expect network.links() == [link("a", "b"), link("b", "c")]
   expect network.has_link("a", "b") and not network.has_link("b", "a")
-  expect network.table_of("c")?.count("1", given: ["0"]) == 10
+  expect network.table_of("c")?.count("1", given: [("b", "0")]) == 10
   expect network.table_of("d") is none
 
   fit = 200.0 * (F64(0.5).ln() + 2.0 * (0.9 * F64(0.9).ln() + 0.1 * F64(0.1).ln()))

@@ -1,7 +1,7 @@
 // Puts random questions to the tables of random networks, and counts the records themselves to
 // check each answer. The questions are drawn without looking at which parents were learned.
 
-import depends { CountTable, Records, learn }
+import depends { CountError, CountTable, NotAParent, Records, learn }
 import random
 import ./cases { Case, random_case }
 
@@ -13,17 +13,23 @@ fn random_value(edit rng: random.Rng, own: Text) -> Text {
 fn check_question(edit rng: random.Rng, case: Case, counts: CountTable) {
   record = case.rows[rng.below(case.rows.size)]
   value = random_value(edit rng, case.value_of(record, counts.field))
-  var given = case.fields.filter(_ => rng.chance(0.4)).map(field => {
+  var given = case.fields.filter(_ => rng.chance(0.6)).map(field => {
     (field, random_value(edit rng, case.value_of(record, field)))
   })
 
   rng.shuffle(edit given)
+  if given.first_where(((field, _)) => not counts.parents.has(field)) is some((name, _)) {
+    refusal = NotAParent { name, field: counts.field, parents: counts.parents }
+    expect counts.count(value, given) fails CountError.not_a_parent(refusal)
+  }
+
+  given.retain(((field, _)) => counts.parents.has(field))
   matching = case.rows.count(row => {
     case.value_of(row, counts.field) == value
       and given.all(((field, category)) => case.value_of(row, field) == category)
   })
 
-  expect counts.count(value, given.map(((_, category)) => category)) == matching
+  expect counts.count(value, given) == matching
 }
 
 fn check_questions(seed: Int) {
