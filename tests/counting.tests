@@ -1,6 +1,7 @@
 // Puts questions to the count tables of learned networks.
 
 import depends { CountError, CountTable, Link, NotAParent, Records, Settings, learn }
+import tasks
 import ./helpers { link }
 
 fn garden_rows() -> List<List<Text>> {
@@ -114,4 +115,25 @@ test "a refusal says what's wrong" {
     == "sun isn't a parent of shoes, which has only rain, lawn"
   expect "{not_a_parent_of_shoes("sun", [])}" == "sun isn't a parent of shoes, which has no parents"
   expect "{CountError.repeated_parent("lawn")}" == "lawn is given more than once"
+}
+
+// In a test, CPU time is a count of calls and loop passes, so this limit holds on any machine.
+test "a count that names every parent doesn't read all the cells" {
+  rows = List<List<Text>>.filled_by(20_000, code => ["{code % 2}", "{code % 3}", "{code}"])
+  required = each(List<Link>(), [link("a", "c"), link("b", "c")])
+  network = learn(Records.of(["a", "b", "c"], rows), Settings {
+    max_parents: 2,
+    required,
+    penalty: :per_parameter(9.0),
+  })
+
+  counts = network.table_of("c") else panic("every field has a table")
+  expect counts.parents.size == required.size and counts.cells.size == 20_000
+
+  given: List<(Text, Text)> = if required.is_empty() { [] } else { [("b", "1"), ("a", "0")] }
+  found = tasks.isolated(limits: tasks.Limits { cpu: :total(1ms) }, () => {
+    List.filled_by(600, code => counts.count("{code}", given)).sum()
+  })
+
+  expect found == if required.is_empty() { 600 } else { 100 }
 }
