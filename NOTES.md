@@ -36,3 +36,5 @@ None.
   refused as a cycle.
 - `count` refuses a parent that's named twice, even with the same category. If it's also given a name
   that isn't a parent, it reports that one.
+- Rules 7 and 8 are about the tables that `learn` returns. One that's built or edited by hand has to
+  keep its cells sorted and distinct, and its total within an Int.

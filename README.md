@@ -85,6 +85,8 @@ Whenever `learn` returns a network, for any number of fields:
 - It has every required link and no forbidden one, and no field has more parents than its limit.
 - Each count table adds up exactly to the number of records that were added.
 - Dropping a parent that wasn't required would worsen the score, alone or with others.
+- No call of `count` on one of its tables panics. It fails just when a name isn't a parent or is
+  repeated, and otherwise returns the total of the cells that match what was asked.
 
 These are proved on one condition, which is itself only tested: that the package's logarithm never
 falls from one whole number to the next, up to the number of records.
@@ -102,7 +104,10 @@ as they are. The proofs don't show that `learn` returns: it could still refuse o
 - The logarithm is close to the real one. It rises at every step up to a million, and at random
   steps up to four billion.
 - `network.score`, which is a float, is the score of the network that's returned.
-- Each cell has the right count, and `count` and `table_of` find what they're asked for.
+- Each cell has the right count, so that `count` gives the number of records that match. Random
+  questions are checked against the records themselves.
+- Which `CountError` a question gets, and that one that names every parent is quick.
+- `table_of` finds what it's asked for.
 - Valid settings are only refused if no network could follow them, and each refusal gives its reason.
 - `Records.of` stores the rows that it's given. Only their number is proved.
 - The defaults, the order of the results, that they list nothing twice, and which of several best

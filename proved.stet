@@ -1,4 +1,4 @@
-// What follows from a Network's claim, in the words of someone who uses its links.
+// What follows from a Network's claims, in the words of someone who uses its links and tables.
 
 import ./depends { Network }
 
@@ -30,4 +30,12 @@ proof fn link_moves_on(network: Network, from: Text, to: Text) {
 
 spec fn position(network: Network, field: Text) -> Int {
   network.tables.find_where(counts => counts.field == field) else network.tables.size
+}
+
+// No question that's put to one of a network's tables stops the program.
+pub fn ask(network: Network, at: Int, value: Str, given: [(Text, Text)]) -> Int {
+  require 0 <= at < network.tables.size
+  claim never panics
+
+  network.tables[at].count(value, given)
 }

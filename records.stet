@@ -1,5 +1,7 @@
 // A table of categorical records, and the count tables that are made from it.
 
+part proofs/counting
+
 import ./exact { Sample }
 
 // Equal records are stored once, with a count, since a search reads them many times over.
@@ -63,16 +65,43 @@ pub CountError is Shown {
 // name with a category, as in `[("lawn", "wet")]`, in any order. A parent that's left out may have
 // any category. It fails at the first name that isn't a parent, or else at one that's repeated.
 pub fn CountTable.count(self, value: Str, given: [(Text, Text)] = []) -> Int fails CountError {
+  claim succeeds == @can_answer(given)
+  claim if succeeds and @is_well_formed() {
+    result == @cells.sum(cell => if @is_asked_for(cell, value, given) { cell.count } else { 0 })
+  }
+
   wanted = @wanted_categories(given)
+  prove every cell in @cells {
+    cell.matches(value, wanted) == @is_asked_for(cell, value, given)
+  }
+
   if wanted.all(category => category is not none) {
+    spec categories = wanted.filter_map(category => category)
+    prove categories.size == wanted.size
+      and every at, category in categories { wanted[at] == category }
+    prove every cell in @cells {
+      if cell.given.size == @parents.size {
+        (cell.given == categories and cell.value == value) == cell.matches(value, wanted)
+      }
+    }
+
     @count_in_cell(value, wanted.filter_map(category => category))
   } else {
-    @cells.sum(cell => if cell.matches(value, wanted) { cell.count } else { 0 })
+    @count_across_cells(value, wanted)
   }
 }
 
 // Returns the category that's given for each parent, in the parents' order.
 fn CountTable.wanted_categories(self, given: [(Text, Text)]) -> List<Text?> fails CountError {
+  claim succeeds == @can_answer(given)
+  claim if succeeds {
+    result.size == @parents.size and every at, parent in @parents {
+      (every pair in given {
+        if pair.0 == parent { result[at] == pair.1 }
+      }) and (result[at] is none or any pair in given { pair.0 == parent })
+    }
+  }
+
   if given.first_where(((name, _)) => not @parents.has(name)) is some((name, _)) {
     fail :not_a_parent(NotAParent { name, field: @field, parents: @parents })
   }
@@ -85,7 +114,19 @@ fn CountTable.wanted_categories(self, given: [(Text, Text)]) -> List<Text?> fail
 }
 
 fn CountTable.count_in_cell(self, value: Str, given: [Text]) -> Int {
+  claim if is_rising(@cells) { result == @cells.sum(cell => count_if(cell, value, given)) }
+
   at = @cells.partition_point(cell => (cell.given[..], cell.value[..]) < (given, value))
+  prove if is_rising(@cells) {
+    every other, cell in @cells { other == at or count_if(cell, value, given) == 0 }
+  }
+
+  prove if is_rising(@cells) and at < @cells.size {
+    @cells.sum(cell => count_if(cell, value, given)) == count_if(@cells[at], value, given)
+  } by {
+    sum_differs_at(@cells, at, cell => count_if(cell, value, given), _ => 0)
+  }
+
   if @cells.get(at) is some(cell) and cell.given == given and cell.value == value {
     cell.count
   } else {
@@ -93,7 +134,30 @@ fn CountTable.count_in_cell(self, value: Str, given: [Text]) -> Int {
   }
 }
 
+fn CountTable.count_across_cells(self, value: Str, wanted: [Text?]) -> Int {
+  claim result == @cells.sum(cell => if cell.matches(value, wanted) { cell.count } else { 0 })
+
+  var total = 0
+  for at, cell in @cells {
+    invariant total
+      == @cells[..at].sum(other => if other.matches(value, wanted) { other.count } else { 0 })
+    invariant if @is_well_formed() { 0 <= total <= @cells[..at].sum(other => other.count) }
+
+    prove if @is_well_formed() { total + cell.count <= Int.max_value() } by {
+      sum_join(@cells[..at + 1], @cells[at + 1..], other => other.count)
+    }
+
+    if cell.matches(value, wanted) { total += cell.count }
+  }
+
+  total
+}
+
 fn Cell.matches(self, value: Str, wanted: [Text?]) -> Bool {
+  claim result
+    == (@value == value
+      and every at, category in wanted { category is none or @given.get(at) == category })
+
   if @value != value { return false }
   for at, category in wanted {
     if category is not none and @given.get(at) != category { return false }
@@ -183,6 +247,7 @@ spec fn has_met(known: Map<Text, ()>, value: Text, earlier: Map<Text, ()>) -> Bo
 }
 
 internal fn Records.count_table(self, field: Int, parents: [Int]) -> CountTable {
+  claim result.is_well_formed()
   claim result.cells.sum(cell => cell.count) == @size
   claim 0 <= field < @fields.size and result.field == @fields[field]
   claim result.parents.size == parents.size
@@ -190,19 +255,35 @@ internal fn Records.count_table(self, field: Int, parents: [Int]) -> CountTable 
     0 <= parent < @fields.size and result.parents[at] == @fields[parent]
   }
 
-  var cells = @family_counts(field, parents).entry_list().map(entry => Cell {
+  counts = @family_counts(field, parents)
+  var cells = counts.entry_list().map(entry => Cell {
     given: List.filled_by(parents.size, at => @category(parents[at], entry.key.0[at])),
     value: @category(field, entry.key.1),
     count: entry.value,
   })
 
-  cells.sort_by(cell => (cell.given[..], cell.value[..]))
+  proof cells_differ(self, field, parents, counts, cells)
+  sort_cells(edit cells)
   CountTable { field: @fields[field], parents: parents.map(parent => @fields[parent]), cells }
+}
+
+fn sort_cells(edit cells: List<Cell>) {
+  claim is_permutation(cells, old cells)
+  claim if (old cells).all_distinct(cell => (cell.given, cell.value)) { is_rising(cells) }
+
+  cells.sort_by(cell => (cell.given[..], cell.value[..]))
+  proof permutation_distinct(cells, old cells, cell => (cell.given, cell.value))
+  prove every j in 0..cells.size {
+    every i in 0..j {
+      (cells[i].given[..], cells[i].value[..]) <= (cells[j].given[..], cells[j].value[..])
+    }
+  }
 }
 
 // Counts the records by the codes of the parents and the code of the field.
 fn Records.family_counts(self, field: Int, parents: [Int]) -> Map<(List<u32>, u32), Int> {
   claim result.values().sum() == @size
+  claim every key, count in result { count > 0 and key.0.size == parents.size }
 
   var counts = Map<(List<u32>, u32), Int>()
   for at in 0..@counts.size {
