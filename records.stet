@@ -76,7 +76,7 @@ pub fn CountTable.count(self, value: Str, given: [(Text, Text)] = []) -> Int fai
   }
 
   if wanted.all(category => category is not none) {
-    spec categories = wanted.filter_map(category => category)
+    categories = wanted.filter_map(category => category)
     prove categories.size == wanted.size
       and every at, category in categories { wanted[at] == category }
     prove every cell in @cells {
@@ -85,7 +85,7 @@ pub fn CountTable.count(self, value: Str, given: [(Text, Text)] = []) -> Int fai
       }
     }
 
-    @count_in_cell(value, wanted.filter_map(category => category))
+    @count_in_cell(value, categories)
   } else {
     @count_across_cells(value, wanted)
   }
@@ -119,12 +119,6 @@ fn CountTable.count_in_cell(self, value: Str, given: [Text]) -> Int {
   at = @cells.partition_point(cell => (cell.given[..], cell.value[..]) < (given, value))
   prove if is_rising(@cells) {
     every other, cell in @cells { other == at or count_if(cell, value, given) == 0 }
-  }
-
-  prove if is_rising(@cells) and at < @cells.size {
-    @cells.sum(cell => count_if(cell, value, given)) == count_if(@cells[at], value, given)
-  } by {
-    sum_differs_at(@cells, at, cell => count_if(cell, value, given), _ => 0)
   }
 
   if @cells.get(at) is some(cell) and cell.given == given and cell.value == value {
@@ -272,7 +266,6 @@ fn sort_cells(edit cells: List<Cell>) {
   claim if (old cells).all_distinct(cell => (cell.given, cell.value)) { is_rising(cells) }
 
   cells.sort_by(cell => (cell.given[..], cell.value[..]))
-  proof permutation_distinct(cells, old cells, cell => (cell.given, cell.value))
   prove every j in 0..cells.size {
     every i in 0..j {
       (cells[i].given[..], cells[i].value[..]) <= (cells[j].given[..], cells[j].value[..])

@@ -75,20 +75,15 @@ proof fn cells_differ(
       cells[i].given != cells[j].given or cells[i].value != cells[j].value
     }
   } by {
-    prove counts.key_at(i) != counts.key_at(j)
     prove every at in 0..parents.size {
       if cells[i].given[at] == cells[j].given[at] {
         counts.key_at(i).0[at] == counts.key_at(j).0[at]
       }
     } by {
-      prove records.has_category(parents[at], counts.key_at(i).0[at], cells[i].given[at])
-      prove records.has_category(parents[at], counts.key_at(j).0[at], cells[j].given[at])
       codes_differ(records.categories[parents[at]], counts.key_at(i).0[at], counts.key_at(j).0[at])
     }
 
-    prove if cells[i].given == cells[j].given { counts.key_at(i).0 == counts.key_at(j).0 }
     codes_differ(records.categories[field], counts.key_at(i).1, counts.key_at(j).1)
-    prove if cells[i].value == cells[j].value { counts.key_at(i).1 == counts.key_at(j).1 }
   }
 }
 
