@@ -15,12 +15,16 @@ None.
 7. A count that I'm given is exactly the number of my records that match what I asked, whichever
    parents were learned.
 8. No question that I put to a count table stops my program.
+9. Each cost in a report is exactly the score that I'd lose by adding that choice and learning again.
+10. A choice is ruled out just when no network could follow it together with my instructions.
+11. Asking for the report never changes the network that I get.
 
 ## Other rules
 - There's a general limit on parents, and limits for particular fields. BIC is the default penalty.
 - A link is unsettled when another network that keeps rules 1 to 5 ties exactly and has it reversed.
-  There's no margin. A reversal that ties only by keeping parents that just break even doesn't
-  count, since that network breaks rule 4. Prior knowledge can settle a link, and its neighbors too.
+  A report's margin plays no part. A reversal that ties only by keeping parents that just break even
+  doesn't count, since that network breaks rule 4, but it does cost 0. Prior knowledge can settle a
+  link, and its neighbors too.
 - `max_fields` is the only limit on the size of a search. README.md says what a large one costs.
 - Every distinct text is a category, even an empty one. Nothing is trimmed or treated as missing.
 - A field's categories are the ones seen in the records. It has (categories - 1) free parameters for
@@ -38,3 +42,11 @@ None.
   that isn't a parent, it reports that one.
 - Rules 7 and 8 are about the tables that `learn` returns. One that's built or edited by hand has to
   keep its cells sorted and distinct, and its total within an Int.
+- The margin is given when a verdict is asked for, so the call that makes the report can't fail over
+  it. An infinite margin is allowed.
+- A cost is worked out exactly and then rounded to a float, and that float is what's compared with
+  the margin. So with a penalty of 0.1, which is itself rounded, one parameter costs a hair over 0.1.
+- A cost above about 1e22, which takes a vast penalty or table of required parents, is worked out in
+  floats, and is right to about 14 digits.
+- A pair that's looked up has its fields in the order that they were asked for. If a name is unknown
+  and also given twice, the error is that it's unknown. Of two unknown names, it gives the first.
