@@ -102,16 +102,11 @@ pub fn learn(records: Records, settings: Settings) -> Network fails Problem {
     }
   }
 
-  rules = settings.parent_rules(records.fields)
-  if records.size == 0 { fail :no_records }
-  price = settings.penalty.price(records.size) else fail :invalid_penalty
+  study = Study.run(records, settings)
+  network = study.network(records)
 
-  columns = records.columns()
-  choices = candidates.for_each_field(columns, rules, price)
-  search = Search.run(choices)
-  families = search.best_network()
-
-  tables = count_tables(records, families)
+  spec (rules, search, tables) = (study.rules, study.search, network.tables)
+  spec families = search.best_network()
   prove every at, counts in tables { follows(counts, settings) } by {
     rule_carries_over(counts, families[at], rules[families[at].child], settings, records.fields)
   }
@@ -119,13 +114,42 @@ pub fn learn(records: Records, settings: Settings) -> Network fails Problem {
   proof tables_give_families(question, tables, families)
   proof best_is_right(search, rules, question, families)
   proof each_link_pays(question, families)
-
-  possible_parents = search.possible_parents()
-  unsettled = unsettled_links(records.fields, families, possible_parents)
-  proof unsettled_is_right(search, rules, question, families, tables, possible_parents, unsettled)
+  proof unsettled_is_right(
+    search,
+    rules,
+    question,
+    families,
+    tables,
+    search.possible_parents(),
+    network.unsettled,
+  )
   proof knowledge_settles(question)
 
-  Network { tables, unsettled, score: total_score(columns, families, price) }
+  network
+}
+
+// A finished search, and what it was run on.
+data Study { rules: List<ParentRule>, price: penalty.Price, columns: Columns, search: Search }
+
+fn Study.run(records: Records, settings: Settings) -> Study fails Problem {
+  claim if succeeds { result.is_of(Question { records, settings }) }
+
+  rules = settings.parent_rules(records.fields)
+  if records.size == 0 { fail :no_records }
+  price = settings.penalty.price(records.size) else fail :invalid_penalty
+
+  columns = records.columns()
+  search = Search.run(candidates.for_each_field(columns, rules, price))
+  Study { rules, price, columns, search }
+}
+
+fn Study.network(self, records: Records) -> Network {
+  proved require @is_as_wide_as(records)
+
+  families = @search.best_network()
+  tables = count_tables(records, families)
+  unsettled = unsettled_links(records.fields, families, @search.possible_parents())
+  Network { tables, unsettled, score: total_score(@columns, families, @price) }
 }
 
 fn count_tables(records: Records, families: [Family]) -> List<CountTable> {

@@ -14,7 +14,7 @@ import ./likelihood { Family }
 
 pub type Search {
   // Each field's candidates, best first.
-  pub readonly candidates: [List<Candidate>],
+  pub readonly candidates: List<List<Candidate>>,
   // For each set of fields, the best total gain of a network on just those.
   totals: List<Score>,
 }
@@ -22,7 +22,7 @@ pub type Search {
   claim every own in @candidates { is_ranked(own) }
   claim is_solved(@candidates, @totals, @totals.size)
 
-internal fn Search.run(candidates: [List<Candidate>]) -> Search {
+internal fn Search.run(take candidates: List<List<Candidate>>) -> Search {
   require candidates.size <= field_set.capacity
   proved require every own in candidates { is_ranked(own) }
   claim result.candidates == candidates

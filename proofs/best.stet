@@ -13,6 +13,23 @@ spec fn is_search_for(search: Search, rules: [ParentRule], question: Question) -
     }
 }
 
+spec fn Study.is_of(self, question: Question) -> Bool {
+  @is_as_wide_as(question.records)
+    and is_search_for(@search, @rules, question)
+    and @columns.sample == question.records.sample()
+    and @columns.weights.sum() == question.records.size
+    and @price == question.scoring().price
+}
+
+// Its columns and its candidates have no field that the records lack.
+spec fn Study.is_as_wide_as(self, records: Records) -> Bool {
+  @columns.fields.size == records.fields.size
+    and @search.candidates.size == records.fields.size
+    and every own in @search.candidates {
+      every candidate in own { candidate.parents.is_below(records.fields.size) }
+    }
+}
+
 // The families make a network of just the set's fields.
 spec fn is_network_on(families: [Family], set: FieldSet) -> Bool {
   opaque
