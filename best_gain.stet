@@ -12,7 +12,7 @@ import ./score { Score }
 pub const impossible: Score = -1
 
 // A table for every set would take too much memory. This one is for the sets that differ only in
-// the `low` fields, and is filled again when the others change. So ask in ascending order.
+// the `low` fields, and is filled again when the others change. So ask in order, up or down.
 pub type BestGains {
   pub readonly candidates: [Candidate],
   low: FieldSet,

@@ -16,7 +16,7 @@ pub type Search {
   // Each field's candidates, best first.
   pub readonly candidates: List<List<Candidate>>,
   // For each set of fields, the best total gain of a network on just those.
-  totals: List<Score>,
+  pub readonly totals: List<Score>,
 }
   claim @candidates.size <= field_set.capacity and @totals.size == 1 << @candidates.size
   claim every own in @candidates { is_ranked(own) }
