@@ -55,3 +55,44 @@ test "a copy of a field gains its whole entropy, less the penalty" {
     [candidate(0, 0)].list(),
   ]
 }
+
+// c is a xor b, and d never changes.
+fn xor_records() -> Records {
+  Records.of(
+    ["a", "b", "c", "d"],
+    [["0", "0", "0", "x"], ["0", "1", "1", "x"], ["1", "0", "1", "x"], ["1", "1", "0", "x"]],
+  )
+}
+
+// Both parents together never make up for their surcharge of 3, but either is worth 2 beside the
+// other.
+test "once a parent is required, a set that was never offered can be the best" {
+  records = xor_records()
+  rules = Settings { max_parents: 2 }.parent_rules(records.fields)
+  expect for_each_field(records.columns(), rules, score.one)[2] == [candidate(0, 0)]
+
+  additions = Additions.measure(records.columns(), rules, score.one)
+  gain = 4 * score.ln(2) - 2 * score.one
+  expect additions.options(2, 0)
+    == [candidate(0b0001, 0), candidate(0b0011, gain), candidate(0b1001, 0)]
+  expect additions.extra_fit(2, 0) == 0 and additions.extra_penalty(2, 0) == score.one
+}
+
+test "a parent that's required already, or never changes, adds no penalty" {
+  records = xor_records()
+  settings = Settings { max_parents: 2, required: [Link { from: "a", to: "c" }] }
+  additions = Additions.measure(records.columns(), settings.parent_rules(records.fields), score.one)
+  expect additions.extra_penalty(2, each(0, 3)) == 0
+  expect additions.extra_fit(2, 1) == 4 * score.ln(2)
+  expect additions.extra_penalty(2, 1) == 2 * score.one
+}
+
+test "there are no options with a parent that's forbidden or one too many" {
+  records = xor_records()
+  rules = each(
+    Settings { max_parents: 2, forbidden: [Link { from: "a", to: "c" }] },
+    Settings { max_parents: 1, required: [Link { from: "b", to: "c" }] },
+  ).parent_rules(records.fields)
+
+  expect Additions.measure(records.columns(), rules, score.one).options(2, 0) == []
+}

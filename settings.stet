@@ -60,6 +60,12 @@ pub fn ParentRule.allows(self, parents: FieldSet) -> Bool {
   @required.is_within(parents) and parents.is_within(@permitted) and parents.size() <= @limit
 }
 
+// Returns none if the parent is forbidden, or would be one too many.
+pub fn ParentRule.also_requiring(self, parent: Field) -> ParentRule? {
+  required = @required.plus(parent)
+  if @allows(required) { ParentRule { ..self, required } } else { none }
+}
+
 // Returns a rule for each field. It fails unless some network can keep them all.
 internal fn Settings.parent_rules(self, fields: [Text]) -> List<ParentRule> fails Problem {
   claim if succeeds {
