@@ -2,18 +2,20 @@
 
 pub module
 
-part proofs/best, proofs/harm, proofs/naming, proofs/unsettled
+part costs, report, proofs/best, proofs/harm, proofs/naming, proofs/unsettled
 
-import ./candidates
+import ./best_gain { impossible }
+import ./candidates { Additions }
 import ./exact { logs_rise_to }
 import ./field_set { Field, FieldSet }
 import ./likelihood { Family, Likelihoods }
 import ./penalty
 import ./question { Question, has_named_link }
 import ./records { Columns }
-import ./score
+import ./score { Score }
 import ./search { Search, has_parent, total_is_unbeaten }
 import ./settings { ParentRule }
+import ./surroundings { Completions }
 
 pub type Records = records.Records
 pub type RecordsError = records.RecordsError
@@ -182,19 +184,20 @@ fn unsettled_links(fields: [Text], families: [Family], possible_parents: [FieldS
   })
 }
 
-// The number of parameters is a float here, since required parents can push it past any integer.
-fn total_score(columns: Columns, families: [Family], price: score.Score) -> F64 {
+fn total_score(columns: Columns, families: [Family], price: Score) -> F64 {
   proved require every family in families { family.is_among(columns.fields.size) }
 
   likelihoods = Likelihoods.measure(columns, families)
-  parameters = families.sum(family => {
-    var count = F64(columns.fields[family.child].size - 1)
-    for parent in family.parents.members() { count *= F64(columns.fields[parent].size) }
-    count
-  })
-
+  parameters = families.sum(family => parameter_count(columns, family))
   fit = families.sum(family => likelihoods.of_family(family))
   score.to_float(fit) - score.to_float(price) * parameters
+}
+
+// This is a float, since required parents can push it past any integer.
+fn parameter_count(columns: Columns, family: Family) -> F64 {
+  var count = F64(columns.fields[family.child].size - 1)
+  for parent in family.parents.members() { count *= F64(columns.fields[parent].size) }
+  count
 }
 
 // Returns every link, in the order of the tables.

@@ -189,6 +189,9 @@ fn with_gain(own: [Candidate], gain: Score) -> [Candidate] {
   rest[..rest.partition_point(one => one.gain == gain)]
 }
 
+// Returns the best total gain of a network on all the fields.
+pub fn Search.full_total(self) -> Score { @totals[@all_fields().bits] }
+
 fn Search.all_fields(self) -> FieldSet {
   claim result == field_set.first(@candidates.size)
 
