@@ -2,7 +2,7 @@
 
 pub module
 
-part costs, report, proofs/best, proofs/harm, proofs/naming, proofs/unsettled
+part costs, report, verdict, proofs/best, proofs/harm, proofs/naming, proofs/unsettled
 
 import ./best_gain { impossible }
 import ./candidates { Additions }

@@ -1,4 +1,4 @@
-import depends { Cost, Records, Report, Settings, learn_with_report }
+import depends { Cost, InvalidMargin, Records, Report, Settings, learn_with_report }
 import ./helpers { chain, link, records_of }
 
 // With 20 copies of each row, these are the README's records.
@@ -28,6 +28,14 @@ fn costs(report: Report) -> List<Text> {
   })
 }
 
+fn verdicts(report: Report, margin: F64? = none) -> List<Text> {
+  report.pairs.map(pair => if margin is some(given) {
+    "{pair.verdict(given)}"
+  } else {
+    "{pair.verdict()}"
+  })
+}
+
 test "the garden's links could run either way, and its ends are apart" {
   report = learn_with_report(garden(20), Settings { max_parents: 2 })
   expect costs(report) == [
@@ -35,6 +43,8 @@ test "the garden's links could run either way, and its ends are apart" {
     "rain and shoes: 4.7875, 4.7875, 0",
     "lawn and shoes: 0, 0, 17.2609",
   ]
+
+  expect report.pairs.map(pair => pair.verdict()) == [:either_way, :firmly_apart, :either_way]
 }
 
 test "a table with one field, or none, has no pairs" {
@@ -49,6 +59,10 @@ test "a dozen records leave every pair in doubt" {
     "rain and shoes: 1.7261, 1.7261, 0",
     "lawn and shoes: 0, 0, 0.8505",
   ]
+
+  expect verdicts(report) == ["doubtful", "doubtful", "doubtful"]
+  expect verdicts(report, margin: 1.0) == ["doubtful", "firmly apart", "doubtful"]
+  expect verdicts(report, margin: each(0.0, -0.0)) == ["either way", "firmly apart", "either way"]
 }
 
 test "a required link rules out its pair's other choices" {
@@ -58,6 +72,10 @@ test "a required link rules out its pair's other choices" {
   expect report.pairs[0].second_to_first == :ruled_out(:required_cycle(["lawn", "rain"]))
   expect report.pairs[0].apart == :ruled_out(:required_and_forbidden(required))
   expect costs(report)[2] == "lawn and shoes: 0, 4.7875, 17.2609"
+
+  expect report.pairs[2].verdict() == :firm_arrow(link("lawn", "shoes"))
+  expect report.pairs[2].verdict(margin: 5.0) == :either_way
+  expect report.pairs[0].verdict(each(0.0, 3.0, 1e300, F64.infinity())) == :firm_arrow(required)
 }
 
 test "a link that would close a longer cycle is ruled out" {
@@ -81,6 +99,8 @@ test "limits and forbidden links rule choices out, and a settled link can still 
   ]
 
   expect report.network.unsettled == []
+  expect verdicts(report) == ["doubtful", "doubtful", "doubtful"]
+  expect verdicts(report, margin: 0.0) == ["doubtful", "firm arrow rain -> shoes", "doubtful"]
 }
 
 fn a_or_b() -> Records {
@@ -93,6 +113,9 @@ test "two causes settle their links, but only by a little" {
   expect report.network.unsettled == []
   expect costs(report)
     == ["a and b: 2.1910, 2.1910, 0", "a and c: 0, 2.1910, 17.2609", "b and c: 0, 2.1910, 17.2609"]
+
+  expect verdicts(report)[1..] == ["either way", "either way"]
+  expect verdicts(report, margin: 2.0)[1..] == ["firm arrow a -> c", "firm arrow b -> c"]
 }
 
 test "with one parent each, a link has to take another's place" {
@@ -105,6 +128,7 @@ test "a link between independent fields costs just its penalty" {
   pair = learn_with_report(records, Settings { max_parents: 2, penalty: :aic }).pairs[0]
   expect pair.first_to_second == :loss(1.0) and pair.second_to_first == :loss(1.0)
   expect pair.apart == :loss(0.0)
+  expect pair.verdict(margin: 1.0) == :doubtful and pair.verdict(margin: 0.5) == :firmly_apart
 }
 
 test "a link that could never pay for itself has its true cost" {
@@ -120,6 +144,26 @@ test "with no penalty, a settled link's reverse may cost 0" {
   expect costs(report)[1..] == ["a and b: 0, 0, 0", "c and b: 0, 0, 1.3863"]
   expect report.network.links() == [link("a", "c"), link("a", "b"), link("c", "b")]
   expect report.network.unsettled == [link("c", "b")]
+  expect report.pairs[1].verdict() == :doubtful
+}
+
+test "a firm arrow may point from the later field to the earlier" {
+  settings = Settings { max_parents: 2, required: [link("shoes", "lawn")] }
+  expect verdicts(learn_with_report(garden(20), settings))
+    == ["firm arrow lawn -> rain", "firmly apart", "firm arrow shoes -> lawn"]
+}
+
+test "the margin is 3 unless another is given" {
+  records = records_of("ab", [("00", 1), ("01", 1), ("10", 1), ("11", 1)])
+  (price, verdict) = each((3.0, "doubtful"), (3.000001, "firmly apart"))
+  report = learn_with_report(records, Settings { max_parents: 1, penalty: :per_parameter(price) })
+  expect verdicts(report) == [verdict]
+}
+
+test "a margin can't be negative or not a number" {
+  pair = learn_with_report(garden(20), Settings { max_parents: 2 }).pairs[0]
+  expect pair.verdict(each(-1.0, -1e-300, -F64.infinity(), F64.nan())) fails InvalidMargin { .. }
+  expect "{InvalidMargin { margin: -1.0 }}" == "the margin has to be at least 0, and not -1"
 }
 
 test "the report fails as learning does" {
