@@ -6,6 +6,8 @@ pub type Report {
   pub readonly network: Network,
   // Each pair once: the first field with the second, the first with the third, and so on.
   pub readonly pairs: List<Pair>,
+  // A table with one field has no pair to name it.
+  fields: List<Text>,
 }
 
 // Two fields, and what each of their three choices costs.
@@ -30,6 +32,42 @@ pub Cost is Shown {
   }
 }
 
+pub type PairError = unknown_field(Text) | same_field(Text)
+
+pub PairError is Shown {
+  fn text(self) -> Text {
+    match self {
+      :unknown_field(name) => "no field is named {name}"
+      :same_field(name) => "{name} can't be paired with itself"
+    }
+  }
+}
+
+// Returns the pair with its fields in the order that's asked for, so `first_to_second` is always
+// the cost of first -> second.
+pub fn Report.pair(self, first: Str, second: Str) -> Pair fails PairError {
+  if not @fields.has(first) { fail :unknown_field(first) }
+  if not @fields.has(second) { fail :unknown_field(second) }
+  if first == second { fail :same_field(first) }
+
+  for pair in @pairs {
+    if pair.first == first and pair.second == second { return pair }
+    if pair.first == second and pair.second == first { return pair.turned() }
+  }
+
+  panic("every pair of fields is listed")
+}
+
+fn Pair.turned(self) -> Pair {
+  Pair {
+    first: @second,
+    second: @first,
+    first_to_second: @second_to_first,
+    second_to_first: @first_to_second,
+    apart: @apart,
+  }
+}
+
 // Returns the network that `learn` would, with the costs for every pair of fields. It fails just as
 // `learn` would.
 pub fn learn_with_report(records: Records, settings: Settings) -> Report fails Problem {
@@ -40,14 +78,14 @@ pub fn learn_with_report(records: Records, settings: Settings) -> Report fails P
   var pairs = List<Pair>()
   for first in 0..records.fields.size {
     for second in first + 1..records.fields.size {
-      pairs.push(costing.pair(first, second, records.fields, settings))
+      pairs.push(costing.of_pair(first, second, records.fields, settings))
     }
   }
 
-  Report { network, pairs }
+  Report { network, pairs, fields: records.fields }
 }
 
-fn Costing.pair(self, a: Field, b: Field, fields: [Text], settings: Settings) -> Pair {
+fn Costing.of_pair(self, a: Field, b: Field, fields: [Text], settings: Settings) -> Pair {
   (first, second) = (fields[a], fields[b])
   (forward, backward) = (Link { from: first, to: second }, Link { from: second, to: first })
   Pair {

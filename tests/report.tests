@@ -1,4 +1,4 @@
-import depends { Cost, InvalidMargin, Records, Report, Settings, learn_with_report }
+import depends { Cost, InvalidMargin, PairError, Records, Report, Settings, learn_with_report }
 import ./helpers { chain, link, records_of }
 
 // With 20 copies of each row, these are the README's records.
@@ -165,6 +165,31 @@ test "a margin can't be negative or not a number" {
   expect pair.verdict(each(-1.0, -1e-300, -F64.infinity(), F64.nan())) fails InvalidMargin { .. }
   expect "{InvalidMargin { margin: -1.0 }}" == "the margin has to be at least 0, and not -1"
 }
+
+test "a pair is found by its names, and faces the way that it's asked for" {
+  settings = Settings { max_parents: 2, required: [link("rain", "lawn")] }
+  report = learn_with_report(garden(20), settings)
+  expect report.pair("lawn", "shoes") == report.pairs[2]
+
+  pair = report.pair("shoes", "lawn")
+  expect pair.first == "shoes" and pair.second == "lawn"
+  expect shown(pair.first_to_second) == "4.7875" and shown(pair.second_to_first) == "0"
+  expect shown(pair.apart) == "17.2609" and pair.verdict() == :firm_arrow(link("lawn", "shoes"))
+}
+
+test "a name that's unknown, or given twice, is refused" {
+  report = learn_with_report(garden(20), Settings { max_parents: 2 })
+  expect report.pair(each("rain", "Lawn"), "Lawn") fails :unknown_field("Lawn")
+  expect report.pair("Rain", each("lawn", "Lawn")) fails :unknown_field("Rain")
+  expect report.pair("rain", "rain") fails :same_field("rain")
+
+  lone = learn_with_report(records_of("a", [("0", 1)]), Settings { max_parents: 2 })
+  expect lone.pair("a", "a") fails :same_field("a")
+  expect lone.pair("a", "b") fails :unknown_field("b")
+}
+
+expect "{PairError.unknown_field("Lawn")}" == "no field is named Lawn"
+expect "{PairError.same_field("rain")}" == "rain can't be paired with itself"
 
 test "the report fails as learning does" {
   settings = Settings { max_parents: 1 }
