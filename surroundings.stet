@@ -53,9 +53,15 @@ pub fn Completions.around(self, child: Field) -> Surroundings {
   for bits in reverse 0..totals.size {
     set = FieldSet { bits: u32(bits) }
     if set.has(child) { continue }
-    var best = @total_around(set, child)
-    for field in 0..@search.candidates.size { best = max(best, totals[set.plus(field).bits]) }
+    best = max(totals[bits], @total_around(set, child))
+    if best == impossible { continue }
+
+    // A set's subsets have lower indexes, so they get this before their turn comes.
     totals[bits] = best
+    for field in 0..@search.candidates.size {
+      fewer = set.minus(field).bits
+      if totals[fewer] < best { totals[fewer] = best }
+    }
   }
 
   Surroundings { totals }
