@@ -1,7 +1,7 @@
 // Compares the package with a plain search through every graph on a few fields. The model is
 // written from the spec, uses floats, and shares no code with the package.
 
-import depends { Link, Records, Settings, learn }
+import depends { Cost, Link, Records, Settings, learn, learn_with_report }
 import ./cases { Case, check_tables, random_case, tolerance }
 import ./helpers { link }
 
@@ -94,4 +94,49 @@ test "the order of the records makes no difference" (seed: Int) {
   settings = Settings { ..case.settings, required: [] }
   expect learn(Records.of(case.fields, case.rows), settings)
     == learn(Records.of(case.fields, case.rows.reversed()), settings)
+}
+
+// `scores` are those of the allowed graphs that make the choice.
+fn check_cost(cost: Cost, scores: [F64], best: F64) {
+  if scores.max() is some(top) {
+    expect cost is :loss(amount) and (amount - (best - top)).abs() < tolerance
+  } else {
+    expect cost is :ruled_out(_)
+  }
+}
+
+fn check_report_against_model(case: Case) {
+  var model = Model { case }
+  allowed = all_graphs(case.fields).filter(links => case.allows(links))
+  scored = allowed.map(links => (links, model.score(links)))
+  report = learn_with_report(Records.of(case.fields, case.rows), case.settings) catch _ {
+    expect allowed.is_empty()
+    return
+  }
+
+  best = scored.map(graph => graph.1).max() else panic("some graph is allowed")
+  expect report.pairs.size == case.fields.size * (case.fields.size - 1) / 2
+  for pair in report.pairs {
+    (forward, backward) = (link(pair.first, pair.second), link(pair.second, pair.first))
+    for (cost, shape) in [
+      (pair.first_to_second, (true, false)),
+      (pair.second_to_first, (false, true)),
+      (pair.apart, (false, false)),
+    ] {
+      matching = scored.filter(((links, _)) => (links.has(forward), links.has(backward)) == shape)
+      check_cost(cost, matching.map(graph => graph.1), best)
+    }
+  }
+}
+
+test "a choice costs what the best graph that makes it loses, unless there's no such graph" (
+  seed: Int,
+) {
+  set_time_limit(120s)
+  check_report_against_model(small_case(seed))
+}
+
+test "the same for costs, on a fixed run of cases" {
+  set_time_limit(120s)
+  for seed in 0..400 { check_report_against_model(small_case(seed)) }
 }
