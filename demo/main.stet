@@ -2,7 +2,7 @@
 // 400 made-up days in a garden.
 
 import csv
-import depends { Network, Records, Settings }
+import depends { Network, Records, Report, Settings }
 import io
 
 const garden: Str = embed "garden.csv"
@@ -14,12 +14,34 @@ fn read_records(text: Str) -> Records {
   records
 }
 
-fn print_network(network: Network) {
-  Console.print("Score: {network.score.to_fixed(2)}")
+// Describes each link, and then each link that only just missed.
+fn link_lines(report: Report) -> List<Text> {
+  network = report.network
+  var lines = List<Text>()
   for link in network.links() {
-    Console.print(if network.unsettled.has(link) { "{link} (or the other way)" } else { "{link}" })
+    pair = report.pair(link.from, link.to)
+    lines.push(if network.unsettled.has(link) { "{link} (or the other way)" } else { "{link}" })
+    lines.push(
+      "  {pair.verdict()}. Cost to reverse: {pair.second_to_first}, to keep apart: {pair.apart}"
+    )
   }
 
+  missed = report.pairs.filter(pair => {
+    is_linked =
+      network.has_link(pair.first, pair.second) or network.has_link(pair.second, pair.first)
+    not is_linked and pair.verdict() == :doubtful
+  })
+
+  lines.push("Doubtful pairs with no link: {missed.size}")
+  for pair in missed {
+    (a, b) = (pair.first, pair.second)
+    lines.push("  {a} -> {b} costs {pair.first_to_second}, and {b} -> {a} {pair.second_to_first}")
+  }
+
+  lines
+}
+
+fn print_tables(network: Network) {
   for counts in network.tables {
     Console.print("\n{counts.field}")
     for cell in counts.cells {
@@ -40,6 +62,9 @@ fn main() -> u8 {
     }
   }
 
-  print_network(depends.learn(records, Settings { max_parents: 3 }))
+  report = depends.learn_with_report(records, Settings { max_parents: 3 })
+  Console.print("Score: {report.network.score.to_fixed(2)}")
+  for line in link_lines(report) { Console.print(line) }
+  print_tables(report.network)
   0
 }
