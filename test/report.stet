@@ -1,0 +1,48 @@
+// Times the report against learning alone, at the sizes where it may take ten times as long.
+
+import depends { Link, Records, Settings }
+import random
+
+// Each field usually copies the one before it.
+fn chain(field_count: Int, record_count: Int) -> Records {
+  var records = Records.new(List.filled_by(field_count, field => "f{field}")), rng = random.new(4)
+  for _ in 0..record_count {
+    var values: List<Int> = [rng.below(3)]
+    for at in 1..field_count {
+      values.push(if rng.chance(0.6) { values[at - 1] } else { rng.below(3) })
+    }
+
+    records.add(values.map(value => "{value}"))
+  }
+
+  records
+}
+
+// The chain's first link is required, which makes a firm arrow of each link after it.
+pub fn check_chain(field_count: Int, record_count: Int) {
+  records = chain(field_count, record_count)
+  links = List.filled_by(field_count - 1, at => Link { from: "f{at}", to: "f{at + 1}" })
+  settings = Settings { max_parents: 3, required: [links[0]] }
+
+  start = Clock.monotonic()
+  network = depends.learn(records, settings)
+  learned = Clock.monotonic()
+  report = depends.learn_with_report(records, settings)
+  (learning, reporting) = (learned - start, Clock.monotonic() - learned)
+  if reporting > learning * 10 {
+    panic("the report took {reporting}, and learning {learning}")
+  }
+
+  if report.network != network { panic("the report has the links {report.network.links()}") }
+  for pair in report.pairs {
+    link = Link { from: pair.first, to: pair.second }
+    if pair.verdict() != if links.has(link) { :firm_arrow(link) } else { :firmly_apart } {
+      panic("{pair.first} and {pair.second} are {pair.verdict()}")
+    }
+  }
+}
+
+fn main() {
+  check_chain(13, 1_000_000)
+  check_chain(20, 10_000)
+}
