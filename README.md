@@ -3,7 +3,8 @@
 A Stet package that finds the loop-free network of dependencies (a Bayesian network) that best
 explains a table of categorical records. You give it the records, a limit on parents, and any links
 that you require or forbid. It returns the network, a count table for each field, and the links
-whose direction the data can't settle. The search is exact, and it reads no file or clock.
+whose direction the data can't settle, and can report how far to trust each link. The search is
+exact, and it reads no file or clock.
 
 Add it with `stet add DIR local/depends`, where DIR is this folder. Then:
 
@@ -40,8 +41,8 @@ fn main() {
 }
 ```
 
-demo/main.stet does this for a CSV file. Build it with `stet build demo/main.stet -o tmp/demo`, and
-run `tmp/demo demo/garden.csv`.
+demo/main.stet does this for a CSV file, and prints the report that's described below. Build it with
+`stet build demo/main.stet -o tmp/demo`, and run `tmp/demo demo/garden.csv`.
 
 | Setting | Meaning |
 |-|-|
@@ -61,7 +62,7 @@ run `tmp/demo demo/garden.csv`.
 `learn` fails with a `Problem` that says what's wrong if there are no records, a name or the penalty
 is invalid, the table is too wide, or no network could follow the settings. A link shows statistical
 dependence, which needn't be a cause. Only an exact tie makes a link unsettled, so with few records
-a direction can look settled by chance.
+a direction can look settled by chance. The report shows by how much it won.
 
 A table's `count(value, given)` returns the number of records that have the value and all that's
 given. `given` pairs parents' names with categories, in any order, and a parent that's left out may
@@ -78,6 +79,75 @@ each. On a wide table, a high limit costs far more, since so many parent sets ha
 With no limit, 24 fields take 2.5 minutes and 2.7 GB, and with no penalty either, 20 fields take a
 minute. 32 fields need over 70 GB. `max_fields` only limits the width, and not the work, and running
 out of memory ends the program.
+
+## How far to trust each link
+`learn_with_report` takes what `learn` takes, and fails just as it does. It returns a `Report` with
+the same `network`, and with `pairs`: the first field with the second, the first with the third, and
+so on.
+
+```stet
+import local/depends { Link, Records, Settings, learn_with_report }
+
+fn main() {
+  var records = Records.new(["rain", "lawn", "shoes"])
+  for _ in 0..20 {
+    records.add(["yes", "wet", "muddy"])
+    records.add(["yes", "wet", "clean"])
+    records.add(["no", "wet", "muddy"])
+    records.add(["no", "wet", "clean"])
+    records.add(["no", "dry", "clean"])
+    records.add(["no", "dry", "clean"])
+  }
+
+  known = Link { from: "rain", to: "lawn" }
+  report = learn_with_report(records, Settings { max_parents: 2, required: [known] })
+  verdicts = report.pairs.map(pair => "{pair.verdict()}").join(", ")
+  Console.print(verdicts)  // firm arrow rain -> lawn, firmly apart, firm arrow lawn -> shoes
+
+  // The pair comes as it's asked for, so here `first_to_second` is shoes -> lawn.
+  pair = report.pair("shoes", "lawn") catch problem {
+    Log.line("{problem}")
+    return
+  }
+
+  Console.print("{pair.first_to_second}, {pair.second_to_first}")  // 4.7875, 0.0000
+  if pair.apart is :loss(amount) { Console.print(amount.to_fixed(1)) }  // 17.3
+
+  // Another margin needs no new search.
+  Console.print("{pair.verdict(margin: 5.0)}")  // either way
+}
+```
+
+A `Pair` has the names `first` and `second`, and a `Cost` for each of its three choices:
+`first_to_second`, `second_to_first` and `apart`.
+- `:loss(amount)` is how far the best score would fall if you required that link, or forbade both
+  directions, and learned again. The rest of the network may rearrange itself. It's never negative,
+  and it's exactly 0 for the network's own choices and for a tie.
+- `:ruled_out(problem)` means that `learn` would refuse those settings, with that `Problem`.
+
+A choice is *close* if its cost is at most the margin, which is 3 unless you give `verdict` another.
+One that's ruled out is never close.
+
+| `Verdict` | What's close | How to read it |
+|-|-|-|
+| `:firm_arrow(link)` | One direction | The fields are linked, and this way round |
+| `:either_way` | Both directions | They're linked, but don't rely on the direction |
+| `:doubtful` | Apart, and a direction or both | A weak link, or one that only just missed |
+| `:firmly_apart` | Apart | There's no direct link |
+
+A cost isn't a probability. It's a gap between the scores of two networks, which depends on your
+penalty, and it takes no account of the other networks that come near. A verdict can be firm just
+because your settings rule the other choices out. And if a link's penalty is less than the margin,
+even unrelated fields can be doubtful: with BIC, a lone link between two-valued fields costs less
+than 3 for up to 400 records.
+
+`verdict` fails with `InvalidMargin` if the margin is negative or not a number. `report.pair` fails
+with a `PairError`, which is `:unknown_field(name)`, or `:same_field(name)` for a name given twice.
+
+With three parents each, the report usually takes two to four times as long as learning alone: 0.6
+to 5 s for a million records of 13 fields, and about 1 s for 10,000 of 20. With 10,000 records, 24
+fields take 16 to 29 s and 800 MB, or up to 41 s and 860 MB with five parents each. At that width
+and beyond, allow three times the memory that learning needs.
 
 ## What's proved
 Whenever `learn` returns a network, for any number of fields:

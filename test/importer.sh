@@ -1,5 +1,5 @@
 #!/bin/sh
-# Runs and proves the README's example in a project of its own, as a user would.
+# Runs and proves the README's examples in a project of its own, as a user would.
 set -eu
 
 package=$PWD
@@ -10,11 +10,15 @@ cd "$project"
 stet new . tool empty
 stet add "$package" local/depends
 rm -f src/*.tests
-sed -n '/^```stet/,/^```$/p' "$package/README.md" | grep -v '^```' > src/main.stet
+awk '/^```/ { file = /stet/ ? "example" ++count : ""; next } file { print > file }' "$package/README.md"
 
-# Each line that prints says what it prints in a comment.
-sed -n 's|.*Console.print.*  // ||p' src/main.stet > expected
-stet run src/main.stet > printed
-test -s expected
-diff expected printed
-stet prove
+for example in example*; do
+  mv "$example" src/main.stet
+
+  # Each line that prints says what it prints in a comment.
+  sed -n 's|.*Console.print.*  // ||p' src/main.stet > expected
+  stet run src/main.stet > printed
+  test -s expected
+  diff expected printed
+  stet prove
+done
