@@ -6,14 +6,33 @@
 
 part of candidates
 
-internal type Additions { rules: [ParentRule], tariff: Tariff, likelihoods: Likelihoods }
+internal type Additions {
+  pub readonly rules: [ParentRule],
+  tariff: Tariff,
+  likelihoods: Likelihoods,
+}
+  claim @tariff.fits(Scoring { sample: @likelihoods.sample, price: @tariff.price })
+  claim @rules.size == @tariff.category_counts.size
+  claim every rule in @rules { rule.permitted.is_below(@rules.size) }
 
 internal fn Additions.measure(columns: Columns, rules: [ParentRule], price: Score) -> Additions {
+  proved require rules.size == columns.fields.size
+  proved require every rule in rules {
+    rule.allows(rule.required) and rule.permitted.is_below(rules.size)
+  }
+
+  proved require price >= 0 and columns.weights.size > 0
+  claim result.rules == rules and result.scoring() == Scoring { sample: columns.sample, price }
+
   tariff = Tariff { price, category_counts: columns.fields.map(categories => categories.size) }
   var families = List<Family>()
   for child, rule in rules {
+    invariant every family in families { family.is_among(rules.size) }
+
     families.push(Family { child, parents: rule.required })
     for parent in 0..rules.size {
+      invariant every family in families { family.is_among(rules.size) }
+
       if rule.also_requiring(parent) is some(stricter) {
         families.push(Family { child, parents: stricter.required })
       }
@@ -23,8 +42,12 @@ internal fn Additions.measure(columns: Columns, rules: [ParentRule], price: Scor
   // The smallest sets decide which larger ones could pay.
   smallest = Additions { rules, tariff, likelihoods: Likelihoods.measure(columns, families) }
   for child in 0..rules.size {
+    invariant every family in families { family.is_among(rules.size) }
+
     var sets = Set<FieldSet>()
     for parent in 0..rules.size {
+      invariant every set in sets { set.is_below(rules.size) }
+
       for offer in smallest.offers(child, parent) { sets.add(offer.parents) }
     }
 
@@ -35,6 +58,11 @@ internal fn Additions.measure(columns: Columns, rules: [ParentRule], price: Scor
 }
 
 fn Additions.offers(self, child: Field, parent: Field) -> List<Offer> {
+  claim every offer in result { offer.parents.is_below(@rules.size) }
+  claim if @rules[child].also_requiring(parent) is some(rule) {
+    @tariff.is_menu(result, child, rule, -@likelihoods.sample.fit(child, rule.required))
+  }
+
   rule = @rules[child].also_requiring(parent) else return []
   most_repaid = -@likelihoods.of_family(Family { child, parents: rule.required })
   @tariff.offers(child, rule, most_repaid)
@@ -43,12 +71,31 @@ fn Additions.offers(self, child: Field, parent: Field) -> List<Offer> {
 // Returns the sets that could be the child's best if this parent were required too. There are none
 // if the child may not have it. Their gains are counted from the required parents and this one.
 pub fn Additions.options(self, child: Field, parent: Field) -> List<Candidate> {
-  rule = @rules[child].also_requiring(parent) else return []
-  scored(child, rule.required, @offers(child, parent), @likelihoods).filter(one => one.gain >= 0)
+  claim are_options(result, child, parent, true, @rules[child], @scoring())
+  claim if logs_rise_to(@scoring().sample.weights.sum()) {
+    misses_no_option(result, child, parent, true, @rules[child], @scoring())
+  }
+
+  original = @rules[child]
+  proof stricter_rule_agrees(original, parent)
+  rule = original.also_requiring(parent) else return []
+  all = scored(child, rule.required, @offers(child, parent), @likelihoods)
+  prove every one in all {
+    rule.allows(one.parents) and one.gain == gain(child, one.parents, rule, @scoring())
+  }
+
+  kept = all.filter(one => one.gain >= 0)
+  proof offers_lose_nothing(@tariff, all, kept, child, rule, @scoring())
+  kept
 }
 
 // Returns how much the parent adds to the child's log-likelihood, beside its required ones.
 pub fn Additions.extra_fit(self, child: Field, parent: Field) -> Score {
+  spec sample = @scoring().sample
+  spec before = @rules[child].required
+
+  claim result == sample.fit(child, before.plus(parent)) - sample.fit(child, before)
+
   required = @rules[child].required
   @likelihoods.of_family(Family { child, parents: required.plus(parent) })
     - @likelihoods.of_family(Family { child, parents: required })
@@ -56,10 +103,68 @@ pub fn Additions.extra_fit(self, child: Field, parent: Field) -> Score {
 
 // Returns how much it adds to the child's penalty, or none if that penalty overflows.
 pub fn Additions.extra_penalty(self, child: Field, parent: Field) -> Score? {
+  spec extra = @penalty_added(child, parent)
+
+  claim if result is some(penalty) { 0 <= penalty == extra } else { extra >= 1 << 126 }
+
   required = @rules[child].required
+  proof one_parent_adds(@tariff, child, required, parent)
 
   // These add nothing, even to a penalty that's too large to work out.
   if required.has(parent) or @tariff.category_counts[parent] == 1 { return 0 }
   more = try @tariff.family_penalty(child, required.plus(parent))
   more - (try @tariff.family_penalty(child, required))
+}
+
+pub spec fn Additions.scoring(self) -> Scoring {
+  Scoring { sample: @likelihoods.sample, price: @tariff.price }
+}
+
+// The parents that an option's gain is counted from.
+pub spec fn least_parents(rule: ParentRule, other: Field, is_linked: Bool) -> FieldSet {
+  if is_linked { rule.required.plus(other) } else { rule.required }
+}
+
+// The options are allowed and rightly scored. Either all of them have the other field, or none
+// does.
+pub spec fn are_options(
+  options: [Candidate],
+  child: Int,
+  other: Field,
+  is_linked: Bool,
+  rule: ParentRule,
+  scoring: Scoring,
+) -> Bool {
+  every one in options {
+    rule.allows(one.parents)
+      and one.parents.has(other) == is_linked
+      and one.gain >= 0
+      and one.gain
+        == scoring.of_field(child, one.parents)
+          - scoring.of_field(child, least_parents(rule, other, is_linked))
+  }
+}
+
+// Every other set of that kind holds an option that does as well.
+pub spec fn misses_no_option(
+  options: [Candidate],
+  child: Int,
+  other: Field,
+  is_linked: Bool,
+  rule: ParentRule,
+  scoring: Scoring,
+) -> Bool {
+  every parents: FieldSet {
+    if rule.allows(parents) and parents.has(other) == is_linked {
+      any one in options {
+        one.parents.is_within(parents)
+          and scoring.of_field(child, one.parents) >= scoring.of_field(child, parents)
+      }
+    }
+  }
+}
+
+pub spec fn Additions.penalty_added(self, child: Field, parent: Field) -> Int {
+  rule = @rules.get(child) else return 0
+  @tariff.penalty(child, rule.required.plus(parent)) - @tariff.penalty(child, rule.required)
 }

@@ -1,6 +1,6 @@
 // Scores each field's possible sets of parents, and discards those that a smaller set beats.
 
-part additions, proofs/discarding, proofs/pruning
+part additions, proofs/adding, proofs/discarding, proofs/pruning
 
 import ./exact { Sample, Scoring, combinations, log, logs_rise_to }
 import ./field_set { Field, FieldSet }

@@ -2,20 +2,28 @@
 
 pub module
 
-part costs, report, verdict, proofs/best, proofs/harm, proofs/naming, proofs/unsettled
+part costs
+part report
+part verdict
+part proofs/best
+part proofs/choosing
+part proofs/harm
+part proofs/naming
+part proofs/placing
+part proofs/unsettled
 
 import ./best_gain { impossible }
-import ./candidates { Additions }
+import ./candidates { Additions, Candidate }
 import ./exact { logs_rise_to }
 import ./field_set { Field, FieldSet }
 import ./likelihood { Family, Likelihoods }
 import ./penalty
-import ./question { Question, has_named_link }
+import ./question { Question, has_named_link, reports }
 import ./records { Columns }
 import ./score { Score }
 import ./search { Search, has_parent, total_is_unbeaten }
 import ./settings { ParentRule }
-import ./surroundings { Completions }
+import ./surroundings { Completions, Surroundings }
 
 pub type Records = records.Records
 pub type RecordsError = records.RecordsError

@@ -5,6 +5,7 @@ import ./exact { Scoring }
 import ./field_set { FieldSet }
 import ./likelihood { Family }
 import ./records { CountTable, Records }
+import ./score
 import ./search { has_parent, is_arranged }
 import ./settings { Link, Settings }
 
@@ -125,4 +126,44 @@ pub spec fn Question.is_optional(self, family: Family, parent: Int) -> Bool {
     and 0 <= parent < min(fields.size, field_set.capacity)
     and family.parents.has(parent)
     and not @settings.required.has(Link { from: fields[parent], to: fields[family.child] })
+}
+
+// With these links added to the settings, the best score falls by this amount. There's no amount
+// just when no network is allowed any more.
+pub spec fn Question.is_cost(self, amount: F64?, required: [Link], forbidden: [Link]) -> Bool {
+  every stricter: Question {
+    if stricter.adds_to(self, required, forbidden) { @falls_by(amount, stricter) }
+  }
+}
+
+pub spec fn Question.adds_to(self, other: Question, required: [Link], forbidden: [Link]) -> Bool {
+  identical(@records, other.records)
+    and @settings.max_parents == other.settings.max_parents
+    and identical(@settings.parent_limits, other.settings.parent_limits)
+    and identical(@settings.penalty, other.settings.penalty)
+    and @settings.required == other.settings.required + required
+    and @settings.forbidden == other.settings.forbidden + forbidden
+}
+
+pub spec fn Question.falls_by(self, amount: F64?, stricter: Question) -> Bool {
+  if amount is some(float) {
+    (any families: List<Family> { stricter.allows(families) }) and every best: List<Family> {
+      every again: List<Family> {
+        if @allows(best)
+            and @is_unbeaten(best)
+            and stricter.allows(again)
+            and stricter.is_unbeaten(again) {
+          @score(best) >= stricter.score(again)
+            and reports(float, @score(best) - stricter.score(again))
+        }
+      }
+    }
+  } else {
+    every families: List<Family> { not stricter.allows(families) }
+  }
+}
+
+// The float is this loss, rounded. That's only tested of a loss from 2^77 up, which is about 1e23.
+pub spec fn reports(float: F64, loss: Int) -> Bool {
+  if i128.min_value() <= loss < 1 << 125 { identical(float, score.to_float(loss)) } else { true }
 }

@@ -190,7 +190,11 @@ fn with_gain(own: [Candidate], gain: Score) -> [Candidate] {
 }
 
 // Returns the best total gain of a network on all the fields.
-pub fn Search.full_total(self) -> Score { @totals[@all_fields().bits] }
+pub fn Search.full_total(self) -> Score {
+  claim result == @total(field_set.first(@candidates.size))
+
+  @totals[@all_fields().bits]
+}
 
 fn Search.all_fields(self) -> FieldSet {
   claim result == field_set.first(@candidates.size)

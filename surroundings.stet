@@ -4,34 +4,57 @@
 // search's total for their set, and those after it at most that set's *completion*. So a second
 // search, which runs backward, is enough to try every change to one field's parents.
 
+part proofs/completing, proofs/surrounding
+
 import ./best_gain { BestGains, impossible }
-import ./candidates { Candidate }
-import ./field_set { Field, FieldSet }
+import ./candidates { Candidate, is_ranked }
+import ./field_set { Field, FieldCount, FieldSet }
 import ./score { Score }
-import ./search { Search }
+import ./search { Search, are_for }
 
 pub type Completions {
-  search: read Search,
+  pub readonly search: read Search,
   // For each set of fields, the best total gain of the other fields when they all come after it.
   gains: List<Score>,
 }
+  claim is_completed(@search.candidates, @gains, 0)
 
 pub fn Completions.run(search: Search) -> Completions {
+  claim result.search == search
+
   width = search.candidates.size
   var best_gains = search.candidates.map(own => BestGains.new(own, width: width / 2))
   var gains = List.filled(search.totals.size, impossible)
   gains[gains.size - 1] = 0
   for bits in reverse 0..gains.size - 1 {
-    gains[bits] = best_completion(edit best_gains, gains, FieldSet { bits: u32(bits) })
+    // A set's supersets have higher indexes, so their completions are known by now.
+    invariant is_completed(search.candidates, gains, bits)
+      and are_for(best_gains, search.candidates)
+
+    spec before = gains
+    gains[bits] =
+      best_completion(search.candidates, edit best_gains, gains, FieldSet { bits: u32(bits) })
+    proof one_more_is_completed(search.candidates, before, gains, bits)
   }
 
   Completions { search, gains }
 }
 
 // Works out a set's completion from those of its supersets.
-inline fn best_completion(edit best_gains: [BestGains], gains: [Score], set: FieldSet) -> Score {
+inline fn best_completion(
+  candidates: [List<Candidate>],
+  edit best_gains: [BestGains],
+  gains: [Score],
+  set: FieldSet,
+) -> Score {
+  proved require every own in candidates { is_ranked(own) }
+  proved require candidates.size <= field_set.capacity and are_for(best_gains, candidates)
+  claim are_for(best_gains, candidates)
+  claim is_unbeaten(result, candidates, gains, set)
+  claim is_attained(result, candidates, gains, set)
+
   var best = impossible
-  for next in 0..best_gains.size {
+  for next in 0..candidates.size {
     if set.has(next) { continue }
     after = gains[set.plus(next).bits]
     if after == impossible { continue }
@@ -43,32 +66,53 @@ inline fn best_completion(edit best_gains: [BestGains], gains: [Score], set: Fie
 }
 
 pub type Surroundings {
+  pub readonly completions: read Completions,
+  pub readonly child: Field,
   // For each set of fields, the best total gain of all but the child, when at least those come
   // before the child.
   totals: List<Score>,
 }
+  claim @completions.is_passed_down(@child, @totals, 0)
 
 pub fn Completions.around(self, child: Field) -> Surroundings {
+  claim result.completions == self and result.child == child
+
   var totals = List.filled(@gains.size, impossible)
   for bits in reverse 0..totals.size {
+    invariant @is_passed_down(child, totals, bits)
+
     set = FieldSet { bits: u32(bits) }
     if set.has(child) { continue }
     best = max(totals[bits], @total_around(set, child))
     if best == impossible { continue }
 
     // A set's subsets have lower indexes, so they get this before their turn comes.
-    totals[bits] = best
-    for field in 0..@search.candidates.size {
-      fewer = set.minus(field).bits
-      if totals[fewer] < best { totals[fewer] = best }
-    }
+    spec before = totals
+    pass_down(edit totals, set, best, @search.candidates.size)
+    proof one_more_is_passed_down(self, child, before, totals, set, best)
   }
 
-  Surroundings { totals }
+  Surroundings { completions: self, child, totals }
+}
+
+// Gives the set this total, and offers it to each set that has one field fewer.
+inline fn pass_down(edit totals: [Score], set: FieldSet, total: Score, width: FieldCount) {
+  claim has_passed_down(totals, old totals, set, total, width)
+
+  totals[set.bits] = total
+  for field in 0..width {
+    invariant has_passed_down(totals, old totals, set, total, field)
+
+    fewer = set.minus(field).bits
+    if totals[fewer] < total { totals[fewer] = total }
+  }
 }
 
 // Returns the best total gain of all but the child, when just this set comes before it.
 inline fn Completions.total_around(self, set: FieldSet, child: Field) -> Score {
+  proved require not set.has(child)
+  claim result == @around_total(set, child)
+
   (before, after) = (@search.totals[set.bits], @gains[set.plus(child).bits])
   if before == impossible or after == impossible { impossible } else { before + after }
 }
@@ -76,11 +120,64 @@ inline fn Completions.total_around(self, set: FieldSet, child: Field) -> Score {
 // Returns the best total gain of a network in which the child has one of these sets of parents, and
 // comes after another field.
 pub fn Surroundings.best_total(self, options: [Candidate], after: Field) -> Score {
+  proved require every option in options { option.gain >= 0 }
+  claim @completions.is_best_around(result, @child, options, after)
+
   var best = impossible
-  for option in options {
+  for at, option in options {
+    invariant best >= impossible and @completions.is_best_around(best, @child, options[..at], after)
+
     others = @totals[option.parents.plus(after).bits]
+    proof option_is_placed(self, option.parents, after)
     if others != impossible { best = max(best, others + option.gain) }
   }
 
   best
+}
+
+// The best total gain of the fields that come after the set, or -1 if they can't.
+pub spec fn Completions.gain(self, set: FieldSet) -> Int { entry(@gains, set) }
+
+// What all but the child gain when just this set comes before it, or -1 if it can't.
+pub spec fn Completions.around_total(self, set: FieldSet, child: Field) -> Int {
+  (before, after) = (@search.total(set), @gain(set.plus(child)))
+  if set.has(child) or before == impossible or after == impossible {
+    impossible
+  } else {
+    before + after
+  }
+}
+
+// The child could have these parents, with just this set before it.
+pub spec fn Completions.has_room(
+  self,
+  set: FieldSet,
+  child: Field,
+  parents: FieldSet,
+  after: Field,
+) -> Bool {
+  parents.is_within(set) and set.has(after) and @around_total(set, child) >= 0
+}
+
+// No option gives more in any place, and one gives just this total, unless it's impossible.
+pub spec fn Completions.is_best_around(
+  self,
+  total: Int,
+  child: Field,
+  options: [Candidate],
+  after: Field,
+) -> Bool {
+  (every option in options {
+    every set: FieldSet {
+      if @has_room(set, child, option.parents, after) {
+        @around_total(set, child) + option.gain <= total
+      }
+    }
+  })
+    and (total == impossible or any option in options {
+      any set: FieldSet {
+        @has_room(set, child, option.parents, after)
+          and @around_total(set, child) + option.gain == total
+      }
+    })
 }

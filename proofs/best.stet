@@ -17,6 +17,8 @@ spec fn Study.is_of(self, question: Question) -> Bool {
   @is_as_wide_as(question.records)
     and is_search_for(@search, @rules, question)
     and @columns.sample == question.records.sample()
+    and (every rule in @rules { rule.allows(rule.required) })
+    and question.records.size > 0
     and @columns.weights.sum() == question.records.size
     and @price == question.scoring().price
 }

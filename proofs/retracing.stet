@@ -52,7 +52,7 @@ proof fn way_shows_set(search: Search, set: FieldSet, steps: [Family]) {
 }
 
 // So a list has room for it.
-proof fn way_is_short(search: Search, from: FieldSet, steps: [Family], to: FieldSet) {
+pub proof fn way_is_short(search: Search, from: FieldSet, steps: [Family], to: FieldSet) {
   require search.leads(from, steps, to)
   claim from.bits + steps.size <= to.bits
 
@@ -101,7 +101,7 @@ proof fn way_shows_links(search: Search, families: [Family], at: Int) {
   way_is_short(search, FieldSet {}, families, field_set.first(search.candidates.size))
 }
 
-spec fn Search.has_way_to(self, set: FieldSet) -> Bool {
+pub spec fn Search.has_way_to(self, set: FieldSet) -> Bool {
   any steps: List<Family> { @leads(FieldSet {}, steps, set) }
 }
 
@@ -113,7 +113,7 @@ proof fn way_shows_total(search: Search, steps: [Family], set: FieldSet) {
 }
 
 // Each total but the impossible ones is that of a network.
-proof fn total_has_a_way(search: Search, set: FieldSet) {
+pub proof fn total_has_a_way(search: Search, set: FieldSet) {
   require search.total(set) != impossible
   claim search.has_way_to(set)
   decreases set.bits
