@@ -80,6 +80,7 @@ fn Pair.turned(self) -> Pair {
 pub fn learn_with_report(records: Records, settings: Settings) -> Report fails Problem {
   spec question = Question { records, settings }
 
+  claim succeeds == (learn(records, settings) returns _)
   claim if succeeds { identical(result.network, learn(records, settings)) }
   claim if succeeds {
     every name: Text { result.has_field(name) == records.fields.has(name) }
@@ -93,6 +94,11 @@ pub fn learn_with_report(records: Records, settings: Settings) -> Report fails P
     every pair in result.pairs { has_true_costs(pair, question) }
   }
 
+  // The report never tells against the network: what that does with a pair costs nothing.
+  claim if succeeds and logs_rise_to(records.size) {
+    every pair in result.pairs { reports_no_loss(pair.chosen_by(result.network)) }
+  }
+
   study = Study.run(records, settings)
   network = study.network(records)
   costing = Costing.run(study, proof_only(question))
@@ -100,27 +106,24 @@ pub fn learn_with_report(records: Records, settings: Settings) -> Report fails P
   var pairs = List<Pair>()
   for first in 0..records.fields.size {
     invariant lists_pairs(pairs, records.fields, first, 0)
-    invariant if logs_rise_to(records.size) {
-      every pair in pairs { has_true_costs(pair, question) }
-    }
+    invariant every pair in pairs { is_priced(pair, question) }
 
     for second in first + 1..records.fields.size {
       invariant lists_pairs(pairs, records.fields, first, second)
-      invariant if logs_rise_to(records.size) {
-        every pair in pairs { has_true_costs(pair, question) }
-      }
+      invariant every pair in pairs { is_priced(pair, question) }
 
       pairs.push(costing.of_pair(first, second, records.fields, settings))
     }
   }
 
+  proof pairs_are_right(study, question, network, study.search.best_network(), pairs)
   Report { network, pairs, fields: records.fields }
 }
 
 fn Costing.of_pair(self, a: Field, b: Field, fields: [Text], settings: Settings) -> Pair {
   proved require a != b and fields == @question.records.fields
   claim result.first == fields[a] and result.second == fields[b]
-  claim if logs_rise_to(@question.records.size) { has_true_costs(result, @question) }
+  claim is_priced(result, @question)
 
   (first, second) = (fields[a], fields[b])
   (forward, backward) = (Link { from: first, to: second }, Link { from: second, to: first })
@@ -132,7 +135,7 @@ fn Costing.of_pair(self, a: Field, b: Field, fields: [Text], settings: Settings)
     apart: cost(@of_apart(a, b), fields, settings, forbidden: [forward, backward]),
   }
 
-  proof losses_are_true_costs(pair, a, b, @question)
+  proof pair_is_priced(pair, a, b, @question)
   pair
 }
 
@@ -194,3 +197,15 @@ spec fn is_same_pair(one: Pair, other: Pair) -> Bool {
       and identical(one.second_to_first, other.first_to_second)
       and identical(one.apart, other.apart))
 }
+
+spec fn Pair.chosen_by(self, network: Network) -> Cost {
+  if network.has_link(@first, @second) {
+    @first_to_second
+  } else if network.has_link(@second, @first) {
+    @second_to_first
+  } else {
+    @apart
+  }
+}
+
+spec fn reports_no_loss(cost: Cost) -> Bool { cost is :loss(amount) and reports(amount, 0) }

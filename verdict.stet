@@ -32,6 +32,19 @@ pub InvalidMargin is Shown {
 
 // It fails if the margin is negative or not a number.
 pub fn Pair.verdict(self, margin: F64 = 3.0) -> Verdict fails InvalidMargin {
+  claim succeeds == (margin >= 0.0)
+
+  // No link is called firm while reversing it, or doing without, would cost no more than the
+  // margin.
+  claim if succeeds and result is :firm_arrow(link) {
+    not @apart.is_close(margin)
+      and if @first_to_second.is_close(margin) {
+        link == Link { from: @first, to: @second } and not @second_to_first.is_close(margin)
+      } else {
+        link == Link { from: @second, to: @first } and @second_to_first.is_close(margin)
+      }
+  }
+
   if margin < 0.0 or margin.is_nan() { fail InvalidMargin { margin } }
 
   forward = @first_to_second.is_close(margin)

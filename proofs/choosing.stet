@@ -295,28 +295,100 @@ proof fn loss_is_cost(
   }
 }
 
-proof fn losses_are_true_costs(pair: Pair, a: Field, b: Field, question: Question) {
-  require question.records.fields.get(a) == pair.first,
-    question.records.fields.get(b) == pair.second
+// The pair is that of the fields at these positions, and has the loss of each of their choices.
+spec fn has_losses(pair: Pair, a: Field, b: Field, question: Question) -> Bool {
+  question.records.fields.get(a) == pair.first
+    and question.records.fields.get(b) == pair.second
+    and is_loss(
+      pair.first_to_second.amount(),
+      Choice { first: a, second: b, is_linked: true },
+      question,
+    )
+    and is_loss(
+      pair.second_to_first.amount(),
+      Choice { first: b, second: a, is_linked: true },
+      question,
+    )
+    and is_loss(pair.apart.amount(), Choice { first: a, second: b, is_linked: false }, question)
+}
 
-  spec there = Choice { first: a, second: b, is_linked: true }
-  spec back = Choice { first: b, second: a, is_linked: true }
-  spec apart = Choice { first: a, second: b, is_linked: false }
+spec fn is_priced(pair: Pair, question: Question) -> Bool {
+  opaque
 
-  require if logs_rise_to(question.records.size) {
-    is_loss(pair.first_to_second.amount(), there, question)
-      and is_loss(pair.second_to_first.amount(), back, question)
-      and is_loss(pair.apart.amount(), apart, question)
+  not logs_rise_to(question.records.size) or any a in 0..field_set.capacity {
+    any b in 0..field_set.capacity { has_losses(pair, a, b, question) }
   }
+}
 
-  claim if logs_rise_to(question.records.size) { has_true_costs(pair, question) }
+proof fn pair_is_priced(pair: Pair, a: Field, b: Field, question: Question) {
+  require if logs_rise_to(question.records.size) { has_losses(pair, a, b, question) }
+  claim is_priced(pair, question)
+
+  unfold is_priced(pair, question)
+}
+
+proof fn losses_are_true_costs(pair: Pair, a: Field, b: Field, question: Question) {
+  require has_losses(pair, a, b, question)
+  claim has_true_costs(pair, question)
 
   spec forward = Link { from: pair.first, to: pair.second }
   spec backward = Link { from: pair.second, to: pair.first }
-  if logs_rise_to(question.records.size) {
-    loss_is_cost(pair.first_to_second.amount(), question, there, [forward], [])
-    loss_is_cost(pair.second_to_first.amount(), question, back, [backward], [])
-    loss_is_cost(pair.apart.amount(), question, apart, [], [forward, backward])
-    unfold has_true_costs(pair, question)
+  loss_is_cost(
+    pair.first_to_second.amount(),
+    question,
+    Choice { first: a, second: b, is_linked: true },
+    [forward],
+    [],
+  )
+  loss_is_cost(
+    pair.second_to_first.amount(),
+    question,
+    Choice { first: b, second: a, is_linked: true },
+    [backward],
+    [],
+  )
+  loss_is_cost(
+    pair.apart.amount(),
+    question,
+    Choice { first: a, second: b, is_linked: false },
+    [],
+    [forward, backward],
+  )
+  unfold has_true_costs(pair, question)
+}
+
+proof fn pairs_are_right(
+  study: Study,
+  question: Question,
+  network: Network,
+  found: List<Family>,
+  pairs: [Pair],
+) {
+  require study.is_of(question), study.search.is_best(found), found.size <= Size.max_items()
+  require has_tables_for(network, found, question.records.fields)
+  require every pair in pairs { is_priced(pair, question) }
+  claim if logs_rise_to(question.records.size) {
+    every pair in pairs {
+      has_true_costs(pair, question) and reports_no_loss(pair.chosen_by(network))
+    }
+  }
+
+  best_is_right(study.search, study.rules, question, found)
+  prove every pair in pairs {
+    if logs_rise_to(question.records.size) {
+      has_true_costs(pair, question) and reports_no_loss(pair.chosen_by(network))
+    }
+  } by {
+    unfold is_priced(pair, question)
+    prove every a in 0..field_set.capacity {
+      every b in 0..field_set.capacity {
+        if has_losses(pair, a, b, question) {
+          has_true_costs(pair, question) and reports_no_loss(pair.chosen_by(network))
+        }
+      }
+    } by {
+      losses_are_true_costs(pair, a, b, question)
+      own_choice_is_free(question, network, found, pair, a, b)
+    }
   }
 }

@@ -1,4 +1,4 @@
-// Two consequences of the definitions in question.stet, which a slip in those would break.
+// Some consequences of the definitions in question.stet, which a slip in those would break.
 
 part of depends
 
@@ -49,5 +49,51 @@ proof fn knowledge_settles(question: Question) {
         }
       }
     }
+  }
+}
+
+spec fn has_tables_for(network: Network, families: [Family], fields: [Text]) -> Bool {
+  network.tables.size == families.size
+    and every at, counts in network.tables { is_named_for(counts, families[at], fields) }
+}
+
+proof fn own_choice_is_free(
+  question: Question,
+  network: Network,
+  found: List<Family>,
+  pair: Pair,
+  a: Field,
+  b: Field,
+) {
+  require question.allows(found), question.is_unbeaten(found), found.size <= Size.max_items()
+  require has_tables_for(network, found, question.records.fields), has_losses(pair, a, b, question)
+  claim reports_no_loss(pair.chosen_by(network))
+
+  prove network.has_link(pair.first, pair.second) == has_parent(found, b, a)
+  prove network.has_link(pair.second, pair.first) == has_parent(found, a, b)
+
+  best_choice_is_free(
+    question,
+    found,
+    Choice { first: a, second: b, is_linked: true },
+    pair.first_to_second,
+  )
+  best_choice_is_free(
+    question,
+    found,
+    Choice { first: b, second: a, is_linked: true },
+    pair.second_to_first,
+  )
+  best_choice_is_free(question, found, Choice { first: a, second: b, is_linked: false }, pair.apart)
+}
+
+proof fn best_choice_is_free(question: Question, found: List<Family>, choice: Choice, cost: Cost) {
+  require question.allows(found), question.is_unbeaten(found), found.size <= Size.max_items()
+  require is_loss(cost.amount(), choice, question)
+  claim if choice.is_made_by(found) { reports_no_loss(cost) }
+
+  if cost is :loss(amount) and choice.is_made_by(found) {
+    unfold choice.costs(amount, question)
+    prove choice.is_best_made_by(found, question)
   }
 }
