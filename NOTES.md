@@ -46,7 +46,7 @@ None.
   it. An infinite margin is allowed.
 - A cost is worked out exactly and then rounded to a float, and that float is what's compared with
   the margin. So with a penalty of 0.1, which is itself rounded, one parameter costs a hair over 0.1.
-- A cost above about 1e22, which takes a vast penalty or table of required parents, is worked out in
-  floats, and is right to about 14 digits.
+- A cost above about 1e23, which takes a vast penalty or table of required parents, may be worked
+  out in floats, and is right to about 14 digits.
 - A pair that's looked up has its fields in the order that they were asked for. If a name is unknown
   and also given twice, the error is that it's unknown. Of two unknown names, it gives the first.

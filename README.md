@@ -158,17 +158,29 @@ Whenever `learn` returns a network, for any number of fields:
 - No call of `count` on one of its tables panics. It fails just when a name isn't a parent or is
   repeated, and otherwise returns the total of the cells that match what was asked.
 
+Whenever `learn_with_report` returns a report:
+- `learn` succeeds too, with the very same network. And whenever it fails, so does `learn`.
+- Every pair of fields is listed. A lookup fails just for a name that's unknown or given twice, and
+  otherwise has the listed pair's costs, each with its own direction.
+- `verdict` fails just for a margin that's negative or not a number. It only gives a firm arrow if
+  that direction is the one choice that's close.
+
 These are proved on one condition, which is itself only tested: that the package's logarithm never
 falls from one whole number to the next, up to the number of records.
 - No other network that follows the settings scores better.
 - The unsettled links are just those of its links that another right answer reverses. A right answer
   follows the settings, has the best score and needs all its optional parents.
 - A link that's required, or whose reverse is forbidden, is never called unsettled.
+- A choice is ruled out just when no network could follow the settings with that choice added.
+- Any other choice's cost is the best score less the best with that choice added. The difference is
+  never negative, and is 0 for the network's own choices. Turning it into a float is only tested,
+  and so is any cost above about 1e23.
 
 The score in these claims is defined in exact.stet, and a right answer in question.stet. It's worked
 out from the stored records, and `Records.add` is proved to count its record and no other. It uses
 the package's own fixed-point logarithm and its rounding of a custom penalty, which the proofs take
-as they are. The proofs don't show that `learn` returns: it could still refuse or panic.
+as they are. The proofs don't show that `learn` or `learn_with_report` returns: either could still
+refuse or panic.
 
 ## What's only tested
 - The logarithm is close to the real one. It rises at every step up to a million, and at random
@@ -182,12 +194,20 @@ as they are. The proofs don't show that `learn` returns: it could still refuse o
 - `Records.of` stores the rows that it's given. Only their number is proved.
 - The defaults, the order of the results, that they list nothing twice, and which of several best
   networks is returned.
-- The work stays within one budget on 13 fields, whatever depends on what.
+- The work of learning stays within one budget on 13 fields, whatever depends on what.
+- A report that fails, and a choice that's ruled out, give the same `Problem` as `learn` would.
+- The other three verdicts, that a firm arrow is given whenever it's due, and that a cost equal to
+  the margin is close.
+- Which `PairError` a lookup gets, and that reversing an unsettled link costs 0.
 
 Two models that use floats check the score, the cells, the refusals and the proved rules about the
 network. One tries every graph on up to four fields, and the other every set of parents on up to
 twelve. A script also recovers known networks from a million records of 12 fields and from 10,000
 of 24, and checks the unsettled links of a chain of 22. A second limits the time that two crowded
-tables take, and a third runs the example above.
+tables take, and a third runs the examples above.
+
+The report's costs are checked against every graph on up to four fields, and by learning again with
+each choice on up to ten. A script checks that it takes at most ten times as long as learning, on a
+million records of 13 fields and on 10,000 of 20. slow/widest_report.stet does that for 24 fields.
 
 Indexes and overflow are checked at run time.
