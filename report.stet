@@ -105,12 +105,10 @@ pub fn learn_with_report(records: Records, settings: Settings) -> Report fails P
 
   var pairs = List<Pair>()
   for first in 0..records.fields.size {
-    invariant lists_pairs(pairs, records.fields, first, 0)
     invariant every pair in pairs { is_priced(pair, question) }
 
     for second in first + 1..records.fields.size {
       invariant lists_pairs(pairs, records.fields, first, second)
-      invariant every pair in pairs { is_priced(pair, question) }
 
       pairs.push(costing.of_pair(first, second, records.fields, settings))
     }
@@ -127,16 +125,13 @@ fn Costing.of_pair(self, a: Field, b: Field, fields: [Text], settings: Settings)
 
   (first, second) = (fields[a], fields[b])
   (forward, backward) = (Link { from: first, to: second }, Link { from: second, to: first })
-  pair = Pair {
+  Pair {
     first,
     second,
     first_to_second: cost(@of_link(a, b), fields, settings, required: [forward]),
     second_to_first: cost(@of_link(b, a), fields, settings, required: [backward]),
     apart: cost(@of_apart(a, b), fields, settings, forbidden: [forward, backward]),
   }
-
-  proof pair_is_priced(pair, a, b, @question)
-  pair
 }
 
 // A choice has no loss if no network can follow it. Adding its links to the settings then says why.

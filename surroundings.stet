@@ -79,6 +79,7 @@ pub fn Completions.around(self, child: Field) -> Surroundings {
 
   var totals = List.filled(@gains.size, impossible)
   for bits in reverse 0..totals.size {
+    // A set's supersets have higher indexes, so they've passed their totals down by now.
     invariant @is_passed_down(child, totals, bits)
 
     set = FieldSet { bits: u32(bits) }
@@ -86,7 +87,6 @@ pub fn Completions.around(self, child: Field) -> Surroundings {
     best = max(totals[bits], @total_around(set, child))
     if best == impossible { continue }
 
-    // A set's subsets have lower indexes, so they get this before their turn comes.
     spec before = totals
     pass_down(edit totals, set, best, @search.candidates.size)
     proof one_more_is_passed_down(self, child, before, totals, set, best)
@@ -101,8 +101,6 @@ inline fn pass_down(edit totals: [Score], set: FieldSet, total: Score, width: Fi
 
   totals[set.bits] = total
   for field in 0..width {
-    invariant has_passed_down(totals, old totals, set, total, field)
-
     fewer = set.minus(field).bits
     if totals[fewer] < total { totals[fewer] = total }
   }
@@ -125,6 +123,7 @@ pub fn Surroundings.best_total(self, options: [Candidate], after: Field) -> Scor
 
   var best = impossible
   for at, option in options {
+    // Without this, the proof needs a long search.
     invariant best >= impossible and @completions.is_best_around(best, @child, options[..at], after)
 
     others = @totals[option.parents.plus(after).bits]

@@ -62,20 +62,4 @@ proof fn one_parent_adds(tariff: Tariff, child: Field, parents: FieldSet, parent
   }
 
   penalty_grows(tariff, child, parents, parents.plus(parent))
-  if parents.has(parent) {
-    field_set.same_members(parents, parents.plus(parent))
-  } else if (tariff.category_counts.get(parent) else 1) == 1 {
-    constant_adds_nothing(tariff.category_counts, parents, parent)
-    unfold exact.penalty(tariff.price, tariff.category_counts, child, parents)
-    unfold exact.penalty(tariff.price, tariff.category_counts, child, parents.plus(parent))
-  }
-}
-
-proof fn constant_adds_nothing(counts: [Int], parents: FieldSet, parent: Field) {
-  require (counts.get(parent) else 1) == 1
-  claim combinations(counts, parents.plus(parent)) == combinations(counts, parents)
-
-  if counts.size > 0 {
-    constant_adds_nothing(counts[..counts.size - 1], parents, parent)
-  }
 }

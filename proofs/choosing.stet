@@ -81,16 +81,6 @@ proof fn top_gives_loss(
   } by {
     unbeaten_has_the_total(search, rules, question, best)
   }
-
-  prove every again: List<Family> {
-    if choice.is_best_made_by(again, question) { question.score(again) == top }
-  }
-
-  prove every amount: F64 {
-    if reports(amount, highest - top) { choice.costs(amount, question) }
-  } by {
-    unfold choice.costs(amount, question)
-  }
 }
 
 proof fn unbeaten_has_the_total(
@@ -114,15 +104,7 @@ proof fn unbeaten_has_the_total(
     if searched.leads(FieldSet {}, found, all) { highest <= question.score(best) }
   } by {
     way_is_network(searched, rules, question, found, all)
-    allowed_is_network(rules, question, found)
   }
-}
-
-// A parent comes before its child.
-proof fn link_is_a_placing(parent: Field, child: Field, families: [Family]) {
-  require search.is_arranged(families)
-  claim has_parent(families, child, parent)
-    == Placing { child, other: parent, is_linked: true }.is_in(families)
 }
 
 // Of two fields that are apart, one comes later.
@@ -166,8 +148,6 @@ proof fn link_is_placed(costing: Costing, parent: Field, child: Field) {
     unfold placing.can_score(top, question)
     prove every rival: List<Family> {
       if question.allows(rival) { choice.is_made_by(rival) == placing.is_in(rival) }
-    } by {
-      link_is_a_placing(parent, child, rival)
     }
 
     if total != impossible {
@@ -235,19 +215,6 @@ spec fn Choice.admits(self, family: Family) -> Bool {
     and (@is_linked or family.child != @first or not family.parents.has(@second))
 }
 
-proof fn stricter_family_agrees(
-  question: Question,
-  stricter: Question,
-  choice: Choice,
-  required: [Link],
-  forbidden: [Link],
-  family: Family,
-) {
-  require choice.is_spelled(required, forbidden, question.records.fields),
-    stricter.adds_to(question, required, forbidden)
-  claim stricter.allows_family(family) == (question.allows_family(family) and choice.admits(family))
-}
-
 proof fn stricter_agrees(
   question: Question,
   stricter: Question,
@@ -263,11 +230,7 @@ proof fn stricter_agrees(
 
   prove every family in families {
     stricter.allows_family(family) == (question.allows_family(family) and choice.admits(family))
-  } by {
-    stricter_family_agrees(question, stricter, choice, required, forbidden, family)
   }
-
-  prove stricter.scoring() == question.scoring()
 }
 
 proof fn loss_is_cost(
@@ -320,13 +283,6 @@ spec fn is_priced(pair: Pair, question: Question) -> Bool {
   }
 }
 
-proof fn pair_is_priced(pair: Pair, a: Field, b: Field, question: Question) {
-  require if logs_rise_to(question.records.size) { has_losses(pair, a, b, question) }
-  claim is_priced(pair, question)
-
-  unfold is_priced(pair, question)
-}
-
 proof fn losses_are_true_costs(pair: Pair, a: Field, b: Field, question: Question) {
   require has_losses(pair, a, b, question)
   claim has_true_costs(pair, question)
@@ -347,6 +303,8 @@ proof fn losses_are_true_costs(pair: Pair, a: Field, b: Field, question: Questio
     [backward],
     [],
   )
+
+  // Keeping them apart goes the same way.
   loss_is_cost(
     pair.apart.amount(),
     question,
@@ -354,7 +312,6 @@ proof fn losses_are_true_costs(pair: Pair, a: Field, b: Field, question: Questio
     [],
     [forward, backward],
   )
-  unfold has_true_costs(pair, question)
 }
 
 proof fn pairs_are_right(
@@ -379,7 +336,6 @@ proof fn pairs_are_right(
       has_true_costs(pair, question) and reports_no_loss(pair.chosen_by(network))
     }
   } by {
-    unfold is_priced(pair, question)
     prove every a in 0..field_set.capacity {
       every b in 0..field_set.capacity {
         if has_losses(pair, a, b, question) {

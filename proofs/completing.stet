@@ -108,7 +108,6 @@ pub proof fn completion_is_unbeaten(
   claim candidate.gain + completions.gain(set.plus(next)) <= completions.gain(set)
 
   prove set.bits < completions.gains.size - 1
-  unfold is_right_for(set, candidates, completions.gains)
 }
 
 // The field can come next in a best completion of the set.

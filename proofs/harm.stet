@@ -92,8 +92,5 @@ proof fn best_choice_is_free(question: Question, found: List<Family>, choice: Ch
   require is_loss(cost.amount(), choice, question)
   claim if choice.is_made_by(found) { reports_no_loss(cost) }
 
-  if cost is :loss(amount) and choice.is_made_by(found) {
-    unfold choice.costs(amount, question)
-    prove choice.is_best_made_by(found, question)
-  }
+  if cost is :loss(amount) and choice.is_made_by(found) { unfold choice.costs(amount, question) }
 }

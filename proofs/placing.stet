@@ -116,13 +116,11 @@ proof fn total_is_top(
 
   spec all = field_set.first(rules.size)
   spec top = baseline(all, rules, question) + placing.head_start(rules, question) + total
-  surroundings.nothing_is_left(completions)
   prove every rival: List<Family> {
     if logs_rise_to(question.records.size) and question.allows(rival) and placing.is_in(rival) {
       total >= 0 and question.score(rival) <= top
     }
   } by {
-    allowed_is_network(rules, question, rival)
     placed_rival_is_matched(completions, rules, question, placing, options, total, rival, all)
   }
 
@@ -136,8 +134,6 @@ proof fn total_is_top(
   } by {
     option_makes_a_network(completions, rules, question, placing, option, set)
   }
-
-  unfold placing.has_top(total, rules, question)
 }
 
 // However a network with the placing is completed, it gains no more than the total.
@@ -164,7 +160,6 @@ proof fn placed_rival_is_matched(
     spec earlier = rival[..rival.size - 1]
     spec others = set.minus(last.child)
     network_splits(rival, set)
-    placing_splits(placing, rival, set)
     baseline_grows(set, last.child, rules, question)
     prove others.plus(last.child) == set
     if placing.is_in(earlier) {
@@ -192,8 +187,6 @@ proof fn placing_splits(placing: Placing, families: [Family], set: FieldSet) {
       or (last.child == placing.child
         and last.parents.has(placing.other) == placing.is_linked
         and set.minus(last.child).has(placing.other)))
-
-  unfold is_network_on(earlier, set.minus(last.child))
 }
 
 // Whatever an allowed family would gain by coming next, some candidate gains as much.
@@ -323,8 +316,6 @@ proof fn network_grows(
         and next.parents.has(placing.other) == placing.is_linked
         and set.has(placing.other)))
 
-  prove grown.minus(next.child) == set
-  prove (early + [next])[..early.size] == early
   network_splits(early + [next], grown)
   placing_splits(placing, early + [next], grown)
   baseline_grows(grown, next.child, rules, question)
@@ -354,9 +345,7 @@ proof fn network_is_completed(
   decreases (1 << 32) - Int(set.bits)
 
   if set == all {
-    surroundings.nothing_is_left(completions)
     allowed_is_network(rules, question, early)
-    network_shows_score(placing, question, early)
   } else {
     surroundings.completion_is_attained(completions, set)
     prove every next, own in completions.search.candidates {
@@ -371,11 +360,4 @@ proof fn network_is_completed(
       network_is_completed(completions, rules, question, placing, early + [family], set.plus(next))
     }
   }
-}
-
-proof fn network_shows_score(placing: Placing, question: Question, families: [Family]) {
-  require question.allows(families), placing.is_in(families), families.size <= 1 << 32
-  claim placing.can_score(question.score(families), question)
-
-  unfold placing.can_score(question.score(families), question)
 }

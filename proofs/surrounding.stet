@@ -59,12 +59,6 @@ proof fn one_more_is_passed_down(
 
   prove every fewer: FieldSet {
     if fewer.is_within(set) { completions.comes_from_above(total, fewer, child) }
-  } by {
-    unfold completions.comes_from_above(total, set, child)
-    unfold completions.comes_from_above(total, fewer, child)
-    prove every more: FieldSet {
-      if set.is_within(more) { fewer.is_within(more) }
-    }
   }
 }
 
