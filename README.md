@@ -144,10 +144,11 @@ than 3 for up to 400 records.
 `verdict` fails with `InvalidMargin` if the margin is negative or not a number. `report.pair` fails
 with a `PairError`, which is `:unknown_field(name)`, or `:same_field(name)` for a name given twice.
 
-With three parents each, the report usually takes two to four times as long as learning alone: 0.6
-to 5 s for a million records of 13 fields, and about 1 s for 10,000 of 20. With 10,000 records, 24
-fields take 16 to 29 s and 800 MB, or up to 41 s and 860 MB with five parents each. At that width
-and beyond, allow three times the memory that learning needs.
+With three parents each, the report takes two to five times as long as learning alone: a few seconds
+for a million records of 13 fields, and about 1 s for 10,000 of 20. With 10,000 records, 24 fields
+take 13 to 29 s and 810 MB, or up to 41 s and 860 MB with five parents each. With no limit on
+parents, they took 11 minutes and 2.7 GB. On a wider table, allow three times the memory that
+learning needs.
 
 ## What's proved
 Whenever `learn` returns a network, for any number of fields:
@@ -196,8 +197,7 @@ refuse or panic.
   networks is returned.
 - The work of learning stays within one budget on 13 fields, whatever depends on what.
 - A report that fails, and a choice that's ruled out, give the same `Problem` as `learn` would.
-- The other three verdicts, that a firm arrow is given whenever it's due, and that a cost equal to
-  the margin is close.
+- Which choices are close, the other three verdicts, and that no firm arrow is missed.
 - Which `PairError` a lookup gets, and that reversing an unsettled link costs 0.
 
 Two models that use floats check the score, the cells, the refusals and the proved rules about the
