@@ -15,7 +15,8 @@ None.
 7. A count that I'm given is exactly the number of my records that match what I asked, whichever
    parents were learned.
 8. No question that I put to a count table stops my program.
-9. Each cost in a report is exactly the score that I'd lose by adding that choice and learning again.
+9. Each cost in a report is exactly the score that I'd lose by adding that choice and learning
+   again.
 10. A choice is ruled out just when no network could follow it together with my instructions.
 11. Asking for the report never changes the network that I get.
 
@@ -45,7 +46,8 @@ None.
 - The margin is given when a verdict is asked for, so the call that makes the report can't fail over
   it. An infinite margin is allowed.
 - A cost is worked out exactly and then rounded to a float, and that float is what's compared with
-  the margin. So with a penalty of 0.1, which is itself rounded, one parameter costs a hair over 0.1.
+  the margin. So with a penalty of 0.1, which is itself rounded, one parameter costs a hair over
+  0.1.
 - A cost above about 1e23, which takes a vast penalty or table of required parents, may be worked
   out in floats, and is right to about 14 digits.
 - A pair that's looked up has its fields in the order that they were asked for. If a name is unknown

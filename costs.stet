@@ -40,33 +40,32 @@ fn outcome(
 ) -> Outcome {
   spec rules = additions.rules
 
-  // As a `proved require`, this couldn't be met inside a closure when an importer is proved.
-  spec is_for_question = is_search_for(around.completions.search, rules, question)
-    and additions.scoring() == question.scoring()
-    and additions.scoring().sample.weights.sum() == question.records.size
-
-  claim if is_for_question { is_outcome(result, around.child, other, rules, question) }
+  proved require is_search_for(around.completions.search, rules, question)
+  proved require additions.scoring() == question.scoring() and around.child < rules.size
+  proved require additions.scoring().sample.weights.sum() == question.records.size
+  claim is_outcome(result, around.child, other, rules, question)
 
   child = around.child
   with_link = additions.options(child, other)
   without = around.completions.search.candidates[child].filter(one => not one.parents.has(other))
   linked = around.best_total(with_link, after: other)
   unlinked = around.best_total(without, after: other)
-  prove if is_for_question {
-    is_outcome(Outcome { linked, unlinked }, child, other, rules, question)
-  } by {
-    spec placing = Placing { child, other, is_linked: true }
-    total_is_top(around.completions, rules, question, placing, with_link, linked)
-    total_is_top(
-      around.completions,
-      rules,
-      question,
-      Placing { ..placing, is_linked: false },
-      without,
-      unlinked,
-    )
-  }
-
+  proof total_is_top(
+    around.completions,
+    rules,
+    question,
+    Placing { child, other, is_linked: true },
+    with_link,
+    linked,
+  )
+  proof total_is_top(
+    around.completions,
+    rules,
+    question,
+    Placing { child, other, is_linked: false },
+    without,
+    unlinked,
+  )
   Outcome { linked, unlinked }
 }
 

@@ -116,8 +116,9 @@ inline fn Completions.total_around(self, set: FieldSet, child: Field) -> Score {
 }
 
 // Returns the best total gain of a network in which the child has one of these sets of parents, and
-// comes after another field.
-pub fn Surroundings.best_total(self, options: [Candidate], after: Field) -> Score {
+// comes after another field. If this were `pub`, its `proved require` would have every importer
+// prove the package's claims again.
+internal fn Surroundings.best_total(self, options: [Candidate], after: Field) -> Score {
   proved require every option in options { option.gain >= 0 }
   claim @completions.is_best_around(result, @child, options, after)
 
