@@ -1,7 +1,15 @@
 # Notes
 
 ## Open questions about the spec
-None.
+1. What should happen when preferences clash with each other? The ticket says that every unsettled
+   link points the preferred way, but they can't always all do so at once. In the garden,
+   rain -> lawn and shoes -> lawn are each possible, and together they score worse. Rules 1 to 5
+   outrank the ticket there, so the network goes against as few preferences as it can, and the call
+   succeeds. The other choices were to fail, or to let the earlier preference win.
+2. May following a preference add or drop other links? If any of three fields follows from the other
+   two, reversing one link moves the other to a pair that had none. I read "does nothing to a
+   settled link, or to a pair with no link" as being about the preference's own pair. So the
+   preference is followed, and other pairs gain or lose a link only if there's no other way.
 
 ## Rules that must always hold
 1. No field depends on itself, directly or through others.
@@ -19,6 +27,12 @@ None.
    again.
 10. A choice is ruled out just when no network could follow it together with my instructions.
 11. Asking for the report never changes the network that I get.
+12. A preference never reverses a link that the data or my other instructions settle.
+13. Preferences only choose among the networks that keep rules 1 to 5. Of those, none has fewer
+    unsettled links that point against my preferences than the one I get.
+14. With no preferences, or none that one of its unsettled links points against, I get the network
+    that the order of the fields picks.
+15. Preferences never change a report's costs or verdicts.
 
 ## Other rules
 - There's a general limit on parents, and limits for particular fields. BIC is the default penalty.
@@ -32,8 +46,14 @@ None.
   each combination of its parents' categories, whether or not that combination was seen.
 - Equal likelihoods tie exactly. Logarithms of primes and the penalty are rounded to about 14 decimal
   places, so scores that differ by less than about 1e-13 for each record may be ranked either way.
-- Of several best networks, the order of the fields decides which is returned, and earlier fields
-  tend to be the parents. The order of the records makes no difference.
+- Of several best networks, the order of the fields picks the usual one, and earlier fields tend to
+  be the parents. The order of the records makes no difference, and nor does that of the
+  preferences.
+- Of the networks that keep rule 13, the one returned has the most of the usual one's unsettled
+  links pointing the preferred way. Next it has the fewest new links and lost settled ones, and next
+  it keeps the most of the usual links as they were. The order of the fields decides the rest.
+- Preferring both directions fails even for a pair that's settled or has no link. The problem holds
+  whichever of the two is listed first.
 - Each unsettled link can be reversed in some best network, but they can't always all be at once,
   and that network may differ in other links too. A required link is never unsettled.
 - A table's parents are in the order of the fields, and its cells are sorted by their texts' bytes.
