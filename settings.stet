@@ -10,6 +10,8 @@ pub Link is Shown {
   fn text(self) -> Text { "{@from} -> {@to}" }
 }
 
+internal fn Link.reversed(self) -> Link { Link { from: @to, to: @from } }
+
 pub data Settings {
   // The most parents that a field may have, counting the required ones.
   max_parents: Size,
@@ -18,6 +20,8 @@ pub data Settings {
   required: List<Link> = [],
   // Each forbids one direction. To keep two fields apart, forbid both.
   forbidden: List<Link> = [],
+  // Directions for the links that are unsettled. These only choose among the best networks.
+  preferred: List<Link> = [],
   penalty: Penalty = :bic,
   // The search takes 17 bytes for each subset of the fields, which is 285 MB at 24 fields. This
   // limit keeps that from using up the machine's memory by surprise. Scoring the sets of parents
@@ -38,6 +42,7 @@ pub type Problem =
   | too_many_required(Text)
   // Each of these fields is a required parent of the next, and the last of the first.
   | required_cycle(List<Text>)
+  | preferred_both_ways(Link)
 
 pub Problem is Shown {
   fn text(self) -> Text {
@@ -49,6 +54,7 @@ pub Problem is Shown {
       :required_and_forbidden(link) => "{link} is both required and forbidden"
       :too_many_required(field) => "{field} has more required parents than its limit"
       :required_cycle(fields) => "the required links form a cycle through {fields.join(", ")}"
+      :preferred_both_ways(link) => "both {link} and {link.reversed()} are preferred"
     }
   }
 }
@@ -92,6 +98,8 @@ internal fn Settings.parent_rules(self, fields: [Text]) -> List<ParentRule> fail
     fail :required_cycle([link.from])
   }
 
+  if listed_both_ways(@preferred) is some(link) { fail :preferred_both_ways(link) }
+
   rules = fields.map(child => @parent_rule(fields, child))
   if required_cycle(rules) is some(cycle) {
     fail :required_cycle(cycle.map(field => fields[field]))
@@ -108,6 +116,7 @@ internal fn Settings.parent_rules(self, fields: [Text]) -> List<ParentRule> fail
 fn Settings.check_names(self, fields: [Text]) fails Problem {
   for link in @required { check_link(link, fields) }
   for link in @forbidden { check_link(link, fields) }
+  for link in @preferred { check_link(link, fields) }
   for name, _ in @parent_limits { check_name(name, fields) }
 }
 
@@ -118,6 +127,12 @@ fn check_link(link: Link, fields: [Text]) fails Problem {
 
 fn check_name(name: Text, fields: [Text]) fails Problem {
   if not fields.has(name) { fail :unknown_field(name) }
+}
+
+// Returns the first link between two fields whose reverse is there too.
+fn listed_both_ways(links: [Link]) -> Link? {
+  listed = Set.of(links)
+  links.first_where(link => link.from != link.to and listed.has(link.reversed()))
 }
 
 fn Settings.parent_rule(self, fields: [Text], child: Text) -> ParentRule {

@@ -22,6 +22,7 @@ test "a misspelled field is refused wherever it's named" {
   settings = each(
     requiring([wrong]),
     Settings { max_parents: 1, forbidden: [wrong] },
+    Settings { max_parents: 1, preferred: [wrong] },
     Settings { max_parents: 1, parent_limits: Map.of_pairs([("x", 1)]) },
   )
 
@@ -31,6 +32,19 @@ test "a misspelled field is refused wherever it's named" {
 test "a link can't be both required and forbidden" {
   settings = Settings { ..requiring([link("a", "b")]), forbidden: [link("b", "a"), link("a", "b")] }
   expect settings.parent_rules(fields) fails :required_and_forbidden(Link { from: "a", to: "b" })
+}
+
+test "a pair can't be preferred both ways, whatever else is said of it" {
+  preferred: List<Link> = [link("c", "c"), link("b", "a"), link("c", "d"), link("a", "b")]
+  settings = Settings { ..requiring(each([], [link("a", "b")])), preferred }
+  expect settings.parent_rules(fields) fails :preferred_both_ways(Link { from: "b", to: "a" })
+}
+
+test "preferences rule nothing out, even if they repeat, form a cycle or oppose an instruction" {
+  settings = Settings { ..requiring([link("b", "a")]), forbidden: [link("b", "c")] }
+  cycle: List<Link> = [link("a", "b"), link("b", "c"), link("c", "a"), link("d", "d")]
+  expect Settings { ..settings, preferred: cycle + cycle }.parent_rules(fields)
+    == settings.parent_rules(fields)
 }
 
 test "required parents count toward the limit" {
@@ -62,6 +76,7 @@ test "each problem says what's wrong" {
     (Problem.required_and_forbidden(link("a", "b")), "a -> b is both required and forbidden"),
     (Problem.too_many_required("a"), "a has more required parents than its limit"),
     (Problem.required_cycle(["a", "b"]), "the required links form a cycle through a, b"),
+    (Problem.preferred_both_ways(link("a", "b")), "both a -> b and b -> a are preferred"),
   )
 
   expect "{problem}" == message
