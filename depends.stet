@@ -18,6 +18,7 @@ import ./exact { logs_rise_to }
 import ./field_set { Field, FieldSet }
 import ./likelihood { Family, Likelihoods }
 import ./penalty
+import ./preferences
 import ./question { Question, has_named_link, reports }
 import ./records { Columns }
 import ./score { Score }
@@ -51,8 +52,9 @@ pub type Network {
   claim is_parents_first(@tables)
   claim every counts in @tables { counts.is_well_formed() }
 
-// Returns a network with the best score of all those that the settings allow. It fails if there
-// are no records, or if the settings don't fit the fields or contradict each other.
+// Returns a network with the best score of all those that the settings allow. Its unsettled links
+// point the preferred way, as far as they all can at once. It fails if there are no records, or if
+// the settings don't fit the fields or contradict each other.
 pub fn learn(records: Records, settings: Settings) -> Network fails Problem {
   spec question = Question { records, settings }
 
@@ -116,7 +118,7 @@ pub fn learn(records: Records, settings: Settings) -> Network fails Problem {
   network = study.network(records)
 
   spec (rules, search, tables) = (study.rules, study.search, network.tables)
-  spec families = search.best_network()
+  spec families = study.families
   prove every at, counts in tables { follows(counts, settings) } by {
     rule_carries_over(counts, families[at], rules[families[at].child], settings, records.fields)
   }
@@ -125,21 +127,22 @@ pub fn learn(records: Records, settings: Settings) -> Network fails Problem {
   proof best_is_right(search, rules, question, families)
   proof each_link_pays(question, families)
   proof unsettled_is_right(
-    search,
-    rules,
-    question,
-    families,
-    tables,
-    search.possible_parents(),
-    network.unsettled,
+    search, rules, question, families, tables, study.possible_parents, network.unsettled,
   )
   proof knowledge_settles(question)
 
   network
 }
 
-// A finished search, and what it was run on.
-data Study { rules: List<ParentRule>, price: penalty.Price, columns: Columns, search: Search }
+// A finished search, what it was run on, and the one of its best networks that was chosen.
+data Study {
+  rules: List<ParentRule>,
+  price: penalty.Price,
+  columns: Columns,
+  search: Search,
+  possible_parents: List<FieldSet>,
+  families: List<Family>,
+}
 
 fn Study.run(records: Records, settings: Settings) -> Study fails Problem {
   claim if succeeds { result.is_of(Question { records, settings }) }
@@ -150,16 +153,18 @@ fn Study.run(records: Records, settings: Settings) -> Study fails Problem {
 
   columns = records.columns()
   search = Search.run(candidates.for_each_field(columns, rules, price))
-  Study { rules, price, columns, search }
+  possible_parents = search.possible_parents()
+  preferred = settings.preferred_parents(records.fields)
+  families = preferences.closest_network(search, possible_parents, preferred)
+  Study { rules, price, columns, search, possible_parents, families }
 }
 
 fn Study.network(self, records: Records) -> Network {
   proved require @is_as_wide_as(records)
 
-  families = @search.best_network()
-  tables = count_tables(records, families)
-  unsettled = unsettled_links(records.fields, families, @search.possible_parents())
-  Network { tables, unsettled, score: total_score(@columns, families, @price) }
+  tables = count_tables(records, @families)
+  unsettled = unsettled_links(records.fields, @families, @possible_parents)
+  Network { tables, unsettled, score: total_score(@columns, @families, @price) }
 }
 
 fn count_tables(records: Records, families: [Family]) -> List<CountTable> {

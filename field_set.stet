@@ -43,6 +43,12 @@ pub fn FieldSet.among(self, other: FieldSet) -> FieldSet {
   FieldSet { bits: @bits & other.bits }
 }
 
+pub fn FieldSet.with_all(self, other: FieldSet) -> FieldSet {
+  claim every field in 0..capacity { result.has(field) == (@has(field) or other.has(field)) }
+
+  FieldSet { bits: @bits | other.bits }
+}
+
 pub fn FieldSet.without(self, other: FieldSet) -> FieldSet {
   claim every field in 0..capacity { result.has(field) == (@has(field) and not other.has(field)) }
 
@@ -105,7 +111,7 @@ test "a set agrees with a list of its members" (fields: List<Field>, other: Fiel
   expect set.plus(other).has(other) and not set.minus(other).has(other)
   expect set.minus(other).is_within(set)
   alone = FieldSet {}.plus(other)
-  expect set.without(alone) == set.minus(other)
+  expect set.without(alone) == set.minus(other) and set.with_all(alone) == set.plus(other)
   expect set.among(alone) == if set.has(other) { alone } else { FieldSet {} }
   expect set.plus(other).is_within(set) == fields.has(other)
 }

@@ -114,7 +114,7 @@ pub fn learn_with_report(records: Records, settings: Settings) -> Report fails P
     }
   }
 
-  proof pairs_are_right(study, question, network, study.search.best_network(), pairs)
+  proof pairs_are_right(study, question, network, study.families, pairs)
   Report { network, pairs, fields: records.fields }
 }
 

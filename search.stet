@@ -143,7 +143,7 @@ pub fn Search.possible_parents(self) -> List<FieldSet> {
 }
 
 // Returns every family that can come last in a best network on this set.
-fn Search.best_endings(self, set: FieldSet) -> List<Family> {
+internal fn Search.best_endings(self, set: FieldSet) -> List<Family> {
   claim every family in result {
     is_candidate(family, @candidates)
       and set.has(family.child)
@@ -196,7 +196,7 @@ pub fn Search.full_total(self) -> Score {
   @totals[@all_fields().bits]
 }
 
-fn Search.all_fields(self) -> FieldSet {
+internal fn Search.all_fields(self) -> FieldSet {
   claim result == field_set.first(@candidates.size)
 
   FieldSet.matching(@candidates.size, _ => true)

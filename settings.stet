@@ -161,6 +161,11 @@ internal spec fn Settings.is_rule_for(self, fields: [Text], child: Text, rule: P
   }
 }
 
+// Returns, for each field, the fields that are preferred as its parents.
+internal fn Settings.preferred_parents(self, fields: [Text]) -> List<FieldSet> {
+  fields.map(child => linked_to(child, @preferred, fields))
+}
+
 fn linked_to(child: Text, links: [Link], fields: [Text]) -> FieldSet {
   FieldSet.matching(fields.size, field => links.has(Link { from: fields[field], to: child }))
 }

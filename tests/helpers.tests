@@ -14,6 +14,21 @@ pub fn records_of(fields: Str, rows: [(Str, Int)]) -> Records {
 
 fn letters(text: Str) -> List<Text> { text.char_list().map(letter => "{letter}") }
 
+// With 20 copies of each row, these are the README's records.
+pub fn garden(copies: Int) -> Records {
+  var records = Records.new(["rain", "lawn", "shoes"])
+  for _ in 0..copies {
+    records.add(["yes", "wet", "muddy"])
+    records.add(["yes", "wet", "clean"])
+    records.add(["no", "wet", "muddy"])
+    records.add(["no", "wet", "clean"])
+    records.add(["no", "dry", "clean"])
+    records.add(["no", "dry", "clean"])
+  }
+
+  records
+}
+
 // b agrees with a nine times in ten, and so does c with b.
 pub fn chain() -> Records {
   records_of("abc", [

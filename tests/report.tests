@@ -1,20 +1,5 @@
 import depends { Cost, InvalidMargin, PairError, Records, Report, Settings, learn_with_report }
-import ./helpers { chain, link, records_of }
-
-// With 20 copies of each row, these are the README's records.
-fn garden(copies: Int) -> Records {
-  var records = Records.new(["rain", "lawn", "shoes"])
-  for _ in 0..copies {
-    records.add(["yes", "wet", "muddy"])
-    records.add(["yes", "wet", "clean"])
-    records.add(["no", "wet", "muddy"])
-    records.add(["no", "wet", "clean"])
-    records.add(["no", "dry", "clean"])
-    records.add(["no", "dry", "clean"])
-  }
-
-  records
-}
+import ./helpers { chain, garden, link, records_of }
 
 // A 0 is exact, and other costs are rounded to four places.
 fn shown(cost: Cost) -> Text {
