@@ -1,5 +1,5 @@
 import depends { Link, Network, Records, Settings, learn, learn_with_report }
-import ./helpers { garden, link, records_of }
+import ./helpers { chain, garden, link, records_of }
 
 fn preferring(preferred: [Link]) -> Settings { Settings { max_parents: 2, preferred } }
 
@@ -87,4 +87,69 @@ test "an unknown name fails, and so does preferring both directions" {
     from: "rain",
     to: "lawn",
   })
+}
+
+test "a link with no preference turns only if it has to" {
+  expect learn(chain(), preferring([link("b", "a")])).links() == [link("b", "a"), link("b", "c")]
+  expect learn(chain(), preferring([link("c", "b")])).links() == [link("c", "b"), link("b", "a")]
+}
+
+test "of two preferences that would score worse together, one gives way" {
+  preferred: List<Link> = [link("rain", "lawn"), link("shoes", "lawn")]
+  network = learn(garden(20), preferring(each(preferred, preferred.reversed())))
+  expect network == learn(garden(20), preferring([]))
+}
+
+// Each field agrees with the one before it three times in four.
+fn chain_of_four() -> Records {
+  rows = List.filled_by(16, bits => bits.to_radix(2, 4))
+  records_of("abcd", rows.map(row => {
+    (row[..], 5 * 3.pow(Int(row[0] == row[1]) + Int(row[1] == row[2]) + Int(row[2] == row[3])))
+  }))
+}
+
+test "one preference gives way to two, however often it's repeated" {
+  two: List<Link> = [link("d", "c"), link("c", "b")]
+  network = learn(chain_of_four(), preferring(List.filled(each(1, 3), link("a", "b")) + two))
+  expect network.links() == two + [link("b", "a")]
+}
+
+test "preferences that form a cycle don't make one" {
+  rows = [("000", 90), ("001", 10), ("010", 10), ("100", 10), ("111", 90), ("110", 10)].list()
+    + [("101", 10), ("011", 10)]
+  cycle: List<Link> = [link("b", "a"), link("a", "c"), link("c", "b")]
+  network = learn(records_of("abc", rows), preferring(cycle))
+  expect network.links().size == 3 and cycle.count(one => network.links().has(one)) == 2
+}
+
+// Any of these fields follows from the other two, which are independent.
+fn parity() -> Records {
+  records_of("abc", [("000", 20), ("011", 20), ("101", 20), ("110", 20)])
+}
+
+test "a link is turned even if another has to move for it" {
+  network = learn(parity(), preferring([link("c", "a")]))
+  expect network.links() == [link("b", "a"), link("c", "a")]
+  expect network.unsettled == network.links()
+}
+
+test "a preference doesn't add a link, even one that an equally good network has" {
+  expect learn(parity(), preferring([link("a", "b")])) == learn(parity(), preferring([]))
+}
+
+test "a link that's added for one preference doesn't point against another" {
+  network = learn(parity(), preferring([link("c", "a"), link("a", "b")]))
+  expect network.links() == [link("a", "b"), link("c", "b")]
+}
+
+// b is a copy of a, so either could be the parent of d, which is 1 if a or c is.
+test "a settled link stays, though an equally good network does without it" {
+  records = records_of("abcd", [("0000", 20), ("0011", 20), ("1101", 20), ("1111", 20)])
+  usual = learn(records, preferring([]))
+  expect usual.links() == [link("a", "b"), link("a", "d"), link("c", "d")]
+  expect usual.unsettled == [link("a", "b")]
+  expect learn(records, preferring([each(link("d", "a"), link("b", "d"))])) == usual
+
+  turned = learn(records, preferring([link("b", "a")]))
+  expect turned.links() == [link("b", "a"), link("a", "d"), link("c", "d")]
 }
