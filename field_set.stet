@@ -81,9 +81,7 @@ pub fn FieldSet.members(self) -> List<Int> {
 pub fn FieldSet.size(self) -> Int {
   claim result == range_list(0, capacity).count(field => has_bit32(@bits, field))
 
-  var count = 0
-  for field in 0..capacity { count += Int(@has(field)) }
-  count
+  @bits.count_ones()
 }
 
 pub spec fn FieldSet.is_below(self, count: Int) -> Bool {

@@ -109,8 +109,9 @@ fn Regrets.least(edit self, set: FieldSet) -> Regret {
   if set == FieldSet {} { return Regret {} }
   if @known[set.bits] is some(regret) { return regret }
 
+  // Going in reverse meets the sets in the order of the tables, which is easier on the cache.
   var least: Regret? = none
-  for ending in @search.best_endings(set) {
+  for ending in reverse @search.best_endings(set) {
     regret = @least_with(ending, set)
     least = min(regret, least else regret)
   }
