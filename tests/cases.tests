@@ -53,6 +53,21 @@ pub fn random_case(seed: Int, widths: [Int], limits: [Size], knowledge: [F64]) -
   Case { fields, rows: random_rows(edit rng, fields.size), settings }
 }
 
+// Prefers a direction for a few of the pairs, or for most or all, with no care for cycles.
+pub fn Case.with_preferences(self, seed: Int) -> Case {
+  var rng = random.new(~seed), preferred = List<Link>()
+  chance = [0.2, 0.6, 1.0][rng.below(3)]
+  for at, a in @fields {
+    for b in @fields[..=at] {
+      if rng.chance(chance) {
+        preferred.push(if rng.chance(0.7) { link(a, b) } else { link(b, a) })
+      }
+    }
+  }
+
+  Case { ..self, settings: Settings { ..@settings, preferred } }
+}
+
 fn has_cycle(links: [Link]) -> Bool {
   // A link that no other leads to can't be on a cycle.
   rest = links.filter(one => links.any(other => other.to == one.from))

@@ -1,7 +1,7 @@
 // Compares the package with a plain search through every graph on a few fields. The model is
 // written from the spec, uses floats, and shares no code with the package.
 
-import depends { Cost, Link, Records, Settings, learn, learn_with_report }
+import depends { Cost, Link, Network, Records, Settings, learn, learn_with_report }
 import ./cases { Case, check_tables, random_case, tolerance }
 import ./helpers { link }
 
@@ -77,6 +77,36 @@ fn check_against_model(case: Case) {
 
   expect network.unsettled
     == network.links().filter(one => answers.any(links => links.has(link(one.to, one.from))))
+  check_preferences(case, network, answers)
+}
+
+fn reversed(one: Link) -> Link { link(one.to, one.from) }
+
+// No right answer comes closer to the preferences, as NOTES.md ranks them.
+fn check_preferences(case: Case, network: Network, answers: [List<Link>]) {
+  usual = learn(Records.of(case.fields, case.rows), Settings { ..case.settings, preferred: [] })
+  preferred = case.settings.preferred
+  expect shortfall(network.links(), preferred, usual, answers)
+    == answers.map(links => shortfall(links, preferred, usual, answers)).min()
+  if not usual.unsettled.any(one => preferred.has(reversed(one))) { expect network == usual }
+}
+
+fn shortfall(
+  links: [Link],
+  preferred: [Link],
+  usual: Network,
+  answers: [List<Link>],
+) -> (Int, Int, Int, Int) {
+  unsettled = links.filter(one => answers.any(other => other.has(reversed(one))))
+  wanted = preferred.filter(one => usual.unsettled.has(one) or usual.unsettled.has(reversed(one)))
+  added = links.filter(one => not usual.links().has(one) and not usual.links().has(reversed(one)))
+  changed = usual.links().filter(one => not links.has(one))
+  (
+    unsettled.count(one => preferred.has(reversed(one))),
+    wanted.count(one => not links.has(one)),
+    added.size + changed.count(one => not usual.unsettled.has(one)),
+    changed.size,
+  )
 }
 
 test "the network is as good as any that a plain search finds" (seed: Int) {
@@ -87,6 +117,16 @@ test "the network is as good as any that a plain search finds" (seed: Int) {
 test "the same, on a fixed run of cases" {
   set_time_limit(120s)
   for seed in 0..400 { check_against_model(small_case(seed)) }
+}
+
+test "with preferences it's as good, and no other that's as good follows them better" (seed: Int) {
+  set_time_limit(120s)
+  check_against_model(small_case(seed).with_preferences(seed))
+}
+
+test "the same for preferences, on a fixed run of cases" {
+  set_time_limit(120s)
+  for seed in 0..400 { check_against_model(small_case(seed).with_preferences(seed)) }
 }
 
 test "the order of the records makes no difference" (seed: Int) {

@@ -1,4 +1,5 @@
 import depends { Link, Network, Records, Settings, learn, learn_with_report }
+import ./cases { Case, random_case }
 import ./helpers { chain, garden, link, records_of }
 
 fn preferring(preferred: [Link]) -> Settings { Settings { max_parents: 2, preferred } }
@@ -152,4 +153,65 @@ test "a settled link stays, though an equally good network does without it" {
 
   turned = learn(records, preferring([link("b", "a")]))
   expect turned.links() == [link("b", "a"), link("a", "d"), link("c", "d")]
+}
+
+// Its settings have no required links, so that they can always be followed.
+fn case_of(seed: Int) -> Case {
+  case = random_case(seed, widths: [4, 6, 8], limits: [1, 2, 3, 7], knowledge: [0.0, 0.05])
+  Case { ..case, settings: Settings { ..case.settings, required: [] } }
+}
+
+test "any one unsettled link can be turned, and preferring any other pair changes nothing" (
+  seed: Int,
+) {
+  set_time_limit(120s)
+  case = case_of(seed)
+  records = Records.of(case.fields, case.rows)
+  usual = learn(records, case.settings)
+  for from in case.fields {
+    for to in case.fields {
+      network = learn(records, Settings { ..case.settings, preferred: [link(from, to)] })
+      if usual.unsettled.has(link(to, from)) {
+        expect network.unsettled.has(link(from, to))
+      } else {
+        expect network == usual
+      }
+    }
+  }
+}
+
+test "no settled link is reversed, and no cost changes, whatever is preferred" (seed: Int) {
+  set_time_limit(120s)
+  case = case_of(seed)
+  (records, settings) = (Records.of(case.fields, case.rows), case.with_preferences(seed).settings)
+  (usual, report) =
+    (learn_with_report(records, case.settings), learn_with_report(records, settings))
+  expect report.pairs == usual.pairs and report.network == learn(records, settings)
+  for one in usual.network.links() {
+    expect usual.network.unsettled.has(one) or not report.network.has_link(one.to, one.from)
+  }
+}
+
+test "the order and number of the preferences don't matter, nor do those that find no link" (
+  seed: Int,
+) {
+  set_time_limit(120s)
+  case = case_of(seed).with_preferences(seed)
+  (records, preferred) = (Records.of(case.fields, case.rows), case.settings.preferred)
+  network = learn(records, case.settings)
+  again = preferred.reversed() + preferred.first_items(3)
+  expect learn(records, Settings { ..case.settings, preferred: again }) == network
+
+  usual = learn(records, Settings { ..case.settings, preferred: [] })
+  unsettled = usual.unsettled + network.unsettled
+  var more = copy preferred
+  for at, a in case.fields {
+    for b in case.fields[..at] {
+      if not (unsettled + preferred).any(one => one == link(a, b) or one == link(b, a)) {
+        more.push(link(a, b))
+      }
+    }
+  }
+
+  expect learn(records, Settings { ..case.settings, preferred: more }) == network
 }

@@ -144,6 +144,11 @@ test "on five to nine fields, the network and its unsettled links are the model'
   check_against_model(wide_case(seed, [5, 6, 7, 8, 9]))
 }
 
+test "and so they are with preferences" (seed: Int) {
+  set_time_limit(120s)
+  check_against_model(wide_case(seed, [5, 6, 7, 8, 9]).with_preferences(seed))
+}
+
 test "the same, on a fixed run of cases with a dozen fields" {
   set_time_limit(120s)
   check_against_model(wide_case(each(0..40), [12]))
