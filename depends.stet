@@ -22,7 +22,7 @@ import ./preferences
 import ./question { Question, has_named_link, reports }
 import ./records { Columns }
 import ./score { Score }
-import ./search { Search, has_parent, total_is_unbeaten }
+import ./search { Search, has_parent, total_is_unbeaten, way_is_arranged }
 import ./settings { ParentRule }
 import ./surroundings { Completions, Surroundings }
 
@@ -146,6 +146,7 @@ data Study {
 
 fn Study.run(records: Records, settings: Settings) -> Study fails Problem {
   claim if succeeds { result.is_of(Question { records, settings }) }
+  claim if succeeds { result.has_chosen() }
 
   rules = settings.parent_rules(records.fields)
   if records.size == 0 { fail :no_records }
@@ -156,11 +157,12 @@ fn Study.run(records: Records, settings: Settings) -> Study fails Problem {
   possible_parents = search.possible_parents()
   preferred = settings.preferred_parents(records.fields)
   families = preferences.closest_network(search, possible_parents, preferred)
+  proof way_is_arranged(search, families, search.all_fields())
   Study { rules, price, columns, search, possible_parents, families }
 }
 
 fn Study.network(self, records: Records) -> Network {
-  proved require @is_as_wide_as(records)
+  proved require @is_as_wide_as(records), @has_chosen()
 
   tables = count_tables(records, @families)
   unsettled = unsettled_links(records.fields, @families, @possible_parents)

@@ -59,6 +59,8 @@ internal fn closest_network(
   possible: [FieldSet],
   preferred: [FieldSet],
 ) -> List<Family> {
+  claim search.is_best(result)
+
   usual = search.best_network()
   parents = usual.sorted_by(family => family.child).map(family => family.parents)
   wishes = List.filled_by(parents.size, field => wish(field, parents, possible, preferred))
@@ -95,9 +97,14 @@ type Regrets {
 
 // Returns a best network on the set with the least regret. Ties go as they do in `best_network`.
 fn Regrets.closest_on(edit self, set: FieldSet) -> List<Family> {
+  claim @search == old @search
+  claim @search.leads(FieldSet {}, result, set)
+  decreases set.bits
+
   if set == FieldSet {} { return [] }
   least = @least(set)
   for ending in reverse @search.best_endings(set) {
+    // allow(deep-input): each call has one field fewer, and there are at most 32.
     if @least_with(ending, set) == least { return @closest_on(set.minus(ending.child)) + [ending] }
   }
 
@@ -106,6 +113,9 @@ fn Regrets.closest_on(edit self, set: FieldSet) -> List<Family> {
 
 // Returns the least regret of a best network on the set.
 fn Regrets.least(edit self, set: FieldSet) -> Regret {
+  claim @search == old @search
+  decreases 2 * set.bits
+
   if set == FieldSet {} { return Regret {} }
   if @known[set.bits] is some(regret) { return regret }
 
@@ -122,5 +132,10 @@ fn Regrets.least(edit self, set: FieldSet) -> Regret {
 
 // Returns the least regret of a best network on the set that ends with this family.
 fn Regrets.least_with(edit self, ending: Family, set: FieldSet) -> Regret {
+  require set.has(ending.child)
+  claim @search == old @search
+  decreases 2 * set.bits - 1
+
+  // allow(deep-input): each call has one field fewer, and there are at most 32.
   @least(set.minus(ending.child)).plus(@wishes[ending.child].regret(ending.parents))
 }

@@ -114,6 +114,10 @@ internal fn Settings.parent_rules(self, fields: [Text]) -> List<ParentRule> fail
 
 // A misspelled name would otherwise leave an instruction with no effect.
 fn Settings.check_names(self, fields: [Text]) fails Problem {
+  claim if succeeds {
+    every link in @required { fields.has(link.from) and fields.has(link.to) }
+  }
+
   for link in @required { check_link(link, fields) }
   for link in @forbidden { check_link(link, fields) }
   for link in @preferred { check_link(link, fields) }

@@ -23,6 +23,22 @@ spec fn Study.is_of(self, question: Question) -> Bool {
     and @price == question.scoring().price
 }
 
+// Its families are one of the search's best networks, and it knows the links of all of those.
+spec fn Study.has_chosen(self) -> Bool {
+  @search.is_best(@families)
+    and search.is_arranged(@families)
+    and (every family in @families { search.is_candidate(family, @search.candidates) })
+    and (every field in 0..@search.candidates.size {
+      any family in @families { family.child == field }
+    })
+    and @possible_parents.size == @search.candidates.size
+    and every child, parents in @possible_parents {
+      every parent in 0..field_set.capacity {
+        parents.has(parent) == @search.has_best_with(parent, child)
+      }
+    }
+}
+
 // Its columns and its candidates have no field that the records lack.
 spec fn Study.is_as_wide_as(self, records: Records) -> Bool {
   @columns.fields.size == records.fields.size

@@ -61,6 +61,19 @@ pub proof fn way_is_short(search: Search, from: FieldSet, steps: [Family], to: F
   }
 }
 
+// A way from the start has a candidate for each of the set's fields, after its parents'.
+pub proof fn way_is_arranged(search: Search, steps: [Family], set: FieldSet) {
+  require search.leads(FieldSet {}, steps, set)
+  claim is_arranged(steps) and every family in steps { is_candidate(family, search.candidates) }
+  claim every field in 0..field_set.capacity {
+    set.has(field) == any family in steps { family.child == field }
+  }
+
+  if steps.last() is some(last) {
+    way_is_arranged(search, steps[..steps.size - 1], set.minus(last.child))
+  }
+}
+
 proof fn ending_is_in_a_best(search: Search, set: FieldSet, ending: Family) {
   require search.is_on_the_way(set), search.is_ending(set, ending)
   claim search.is_on_the_way(set.minus(ending.child))
