@@ -129,6 +129,11 @@ test "the same for preferences, on a fixed run of cases" {
   for seed in 0..400 { check_against_model(small_case(seed).with_preferences(seed)) }
 }
 
+// Few cases have a settled link that the other preferences make a choice about. This one does.
+test "preferring a settled link's own direction gives it no more weight" {
+  check_against_model(small_case(6610).with_preferences(6610))
+}
+
 test "the order of the records makes no difference" (seed: Int) {
   case = small_case(seed)
   settings = Settings { ..case.settings, required: [] }
