@@ -4,9 +4,11 @@
 // each best network is a way through the search's table. So a second search, along just those ways,
 // finds the one with the least regret, and can't lose any score.
 
+part proofs/regretting
+
 import ./field_set { Field, FieldSet }
 import ./likelihood { Family }
-import ./search { Search }
+import ./search { Search, step_goes_before, way_is_short }
 
 // Counts what's unwelcome about some families. Each count outweighs all the later ones.
 data Regret {
@@ -59,20 +61,56 @@ internal fn closest_network(
   possible: [FieldSet],
   preferred: [FieldSet],
 ) -> List<Family> {
+  proved require possible.size == preferred.size == search.candidates.size
   claim search.is_best(result)
+  claim every rival: List<Family> {
+    if search.is_best(rival) {
+      opposed_count(result, possible, preferred) <= opposed_count(rival, possible, preferred)
+    }
+  }
+
+  claim if preferred.all(own => own == FieldSet {}) { result == search.best_network() }
 
   usual = search.best_network()
   parents = usual.sorted_by(family => family.child).map(family => family.parents)
-  wishes = List.filled_by(parents.size, field => wish(field, parents, possible, preferred))
+  wishes = List.filled_by(possible.size, field => wish(field, parents, possible, preferred))
+  prove are_wishes(wishes, possible, preferred)
+  prove every families: List<Family> {
+    opposed_in(families, wishes) == opposed_count(families, possible, preferred)
+  } by {
+    counts_agree(families, wishes, possible, preferred)
+  }
+
+  prove if preferred.all(own => own == FieldSet {}) {
+    every own in wishes { own.opposed == FieldSet {} }
+  } by {
+    prove every own in wishes { own.opposed == FieldSet {} } by {
+      field_set.same_members(own.opposed, FieldSet {})
+    }
+  }
+
   if usual.all(family => family.parents.among(wishes[family.child].opposed) == FieldSet {}) {
+    proof nothing_is_opposed(usual, wishes)
     return usual
   }
 
   var regrets = Regrets { search, wishes, known: List.filled(search.totals.size, none) }
-  regrets.closest_on(search.all_fields())
+  closest = regrets.closest()
+  prove every rival: List<Family> {
+    if search.is_best(rival) { opposed_in(closest, wishes) <= opposed_in(rival, wishes) }
+  } by {
+    floor_holds(opposed_in(closest, wishes), search.all_fields(), search, wishes, rival)
+  }
+
+  closest
 }
 
 fn wish(field: Field, usual: [FieldSet], possible: [FieldSet], preferred: [FieldSet]) -> Wish {
+  proved require field < possible.size
+  claim every parent in 0..field_set.capacity {
+    result.opposed.has(parent) == is_opposed(parent, field, possible, preferred)
+  }
+
   possible_children = children(field, possible)
   linked = usual[field].with_all(children(field, usual))
   Wish {
@@ -94,18 +132,47 @@ type Regrets {
   // For each set of fields that's been asked about, the least regret of a best network on it.
   known: List<Regret?>,
 }
+  claim every set: FieldSet {
+    if set.bits < @known.size and @known[set.bits] is some(regret) {
+      is_floor(regret.opposed, set, @search, @wishes)
+    }
+  }
 
-// Returns a best network on the set with the least regret. Ties go as they do in `best_network`.
-fn Regrets.closest_on(edit self, set: FieldSet) -> List<Family> {
-  claim @search == old @search
-  claim @search.leads(FieldSet {}, result, set)
-  decreases set.bits
+// Returns a best network with the least regret. Ties go as they do in `best_network`.
+fn Regrets.closest(edit self) -> List<Family> {
+  spec all = field_set.first((old @search).candidates.size)
 
-  if set == FieldSet {} { return [] }
-  least = @least(set)
+  claim @search == old @search and @wishes == old @wishes
+  claim @search.is_best(result) and is_floor(opposed_in(result, @wishes), all, @search, @wishes)
+
+  // This is built from the end. `so_far` is its regret, and `left` has the fields that come before.
+  var families = List<Family>(), so_far = Regret {}, left = @search.all_fields()
+  least = @least(left)
+  while left != FieldSet {} {
+    invariant @search == old @search and @wishes == old @wishes
+    invariant @search.leads(left, families, all)
+    invariant opposed_in(families, @wishes) == so_far.opposed <= least.opposed
+    decreases left.bits
+
+    family = @ending_for(least, left, so_far)
+    proof step_goes_before(@search, family, left, families, all)
+    families.insert(0, family)
+    so_far = so_far.plus(@of_family(family))
+    left = left.minus(family.child)
+  }
+
+  proof floor_may_fall(least.opposed, opposed_in(families, @wishes), all, @search, @wishes)
+  families
+}
+
+// Returns a family that can end the set in a network with this total, given the regret of the rest.
+fn Regrets.ending_for(edit self, total: Regret, set: FieldSet, rest: Regret) -> Family {
+  claim @search == old @search and @wishes == old @wishes
+  claim @search.is_ending(set, result)
+  claim opposed_parents(result, @wishes) + rest.opposed <= total.opposed
+
   for ending in reverse @search.best_endings(set) {
-    // allow(deep-input): each call has one field fewer, and there are at most 32.
-    if @least_with(ending, set) == least { return @closest_on(set.minus(ending.child)) + [ending] }
+    if @least_with(ending, set).plus(rest) == total { return ending }
   }
 
   panic("the least regret is that of some ending")
@@ -113,29 +180,71 @@ fn Regrets.closest_on(edit self, set: FieldSet) -> List<Family> {
 
 // Returns the least regret of a best network on the set.
 fn Regrets.least(edit self, set: FieldSet) -> Regret {
-  claim @search == old @search
+  claim @search == old @search and @wishes == old @wishes
+  claim is_floor(result.opposed, set, @search, @wishes)
   decreases 2 * set.bits
 
+  proof zero_is_a_floor(set, @search, @wishes)
   if set == FieldSet {} { return Regret {} }
   if @known[set.bits] is some(regret) { return regret }
 
   // Going in reverse meets the sets in the order of the tables, which is easier on the cache.
   var least: Regret? = none
-  for ending in reverse @search.best_endings(set) {
+  endings = @search.best_endings(set)
+  for at, ending in reverse endings {
+    invariant @search == old @search and @wishes == old @wishes
+    invariant every done in endings[at..] {
+      least is some(lowest) and is_floor_with(lowest.opposed, done, set, @search, @wishes)
+    }
+
     regret = @least_with(ending, set)
     least = min(regret, least else regret)
+    proof floors_may_fall(set, @search, @wishes)
   }
 
-  @known[set.bits] = least
-  least else panic("a best network on a set has an ending")
+  lowest = least else panic("a best network on a set has an ending")
+  proof endings_give_floor(lowest.opposed, set, @search, @wishes)
+  @known[set.bits] = lowest
+  lowest
 }
 
 // Returns the least regret of a best network on the set that ends with this family.
 fn Regrets.least_with(edit self, ending: Family, set: FieldSet) -> Regret {
   require set.has(ending.child)
-  claim @search == old @search
+  claim @search == old @search and @wishes == old @wishes
+  claim result.opposed >= opposed_parents(ending, @wishes)
+  claim is_floor_with(result.opposed, ending, set, @search, @wishes)
   decreases 2 * set.bits - 1
 
   // allow(deep-input): each call has one field fewer, and there are at most 32.
-  @least(set.minus(ending.child)).plus(@wishes[ending.child].regret(ending.parents))
+  @least(set.minus(ending.child)).plus(@of_family(ending))
+}
+
+fn Regrets.of_family(self, family: Family) -> Regret {
+  claim result.opposed == opposed_parents(family, @wishes)
+
+  @wishes[family.child].regret(family.parents)
+}
+
+// The number of links that point against a preference, though some best network has them reversed.
+pub spec fn opposed_count(families: [Family], possible: [FieldSet], preferred: [FieldSet]) -> Int {
+  families.sum(family => opposed_links(family, possible, preferred))
+}
+
+pub spec fn opposed_links(family: Family, possible: [FieldSet], preferred: [FieldSet]) -> Int {
+  range_list(0, field_set.capacity).count(parent => {
+    has_bit32(family.parents.bits, parent) and is_opposed(parent, family.child, possible, preferred)
+  })
+}
+
+pub spec fn is_opposed(
+  parent: Int,
+  child: Int,
+  possible: [FieldSet],
+  preferred: [FieldSet],
+) -> Bool {
+  0 <= child < possible.size
+    and 0 <= parent < min(possible.size, preferred.size)
+    and has_bit32(possible[parent].bits, child)
+    and has_bit32(preferred[parent].bits, child)
 }

@@ -105,7 +105,7 @@ pub proof fn total_is_unbeaten(search: Search, set: FieldSet, last: Field, candi
   claim search.total(set.minus(last)) + candidate.gain <= search.total(set)
 }
 
-proof fn step_goes_before(
+pub proof fn step_goes_before(
   search: Search,
   step: Family,
   from: FieldSet,

@@ -1,0 +1,130 @@
+// Shows that no best network has fewer opposed links than the least regret says.
+
+part of preferences
+
+// No best network on the set has fewer opposed links than this.
+spec fn is_floor(count: Int, set: FieldSet, search: Search, wishes: [Wish]) -> Bool {
+  opaque
+
+  every steps: List<Family> {
+    if search.leads(FieldSet {}, steps, set) { count <= opposed_in(steps, wishes) }
+  }
+}
+
+spec fn opposed_in(families: [Family], wishes: [Wish]) -> Int {
+  claim result >= 0
+
+  families.sum(family => opposed_parents(family, wishes))
+}
+
+spec fn opposed_parents(family: Family, wishes: [Wish]) -> Int {
+  claim result >= 0
+
+  own = wishes.get(family.child) else return 0
+  range_list(0, field_set.capacity)
+    .count(parent => has_bit32(family.parents.bits & own.opposed.bits, parent))
+}
+
+// No best network on the set that ends with this family has fewer opposed links than this.
+spec fn is_floor_with(
+  count: Int,
+  ending: Family,
+  set: FieldSet,
+  search: Search,
+  wishes: [Wish],
+) -> Bool {
+  is_floor(count - opposed_parents(ending, wishes), set.minus(ending.child), search, wishes)
+}
+
+proof fn zero_is_a_floor(set: FieldSet, search: Search, wishes: [Wish]) {
+  claim is_floor(0, set, search, wishes)
+
+  unfold is_floor(0, set, search, wishes)
+}
+
+proof fn floor_may_fall(count: Int, lower: Int, set: FieldSet, search: Search, wishes: [Wish]) {
+  require is_floor(count, set, search, wishes), lower <= count
+  claim is_floor(lower, set, search, wishes)
+
+  unfold is_floor(count, set, search, wishes)
+  unfold is_floor(lower, set, search, wishes)
+}
+
+proof fn floors_may_fall(set: FieldSet, search: Search, wishes: [Wish]) {
+  claim every ending: Family {
+    every count: u16 {
+      every lower: u16 {
+        if lower <= count and is_floor_with(count, ending, set, search, wishes) {
+          is_floor_with(lower, ending, set, search, wishes)
+        }
+      }
+    }
+  } by {
+    spec own = opposed_parents(ending, wishes)
+    floor_may_fall(count - own, lower - own, set.minus(ending.child), search, wishes)
+  }
+}
+
+proof fn endings_give_floor(count: Int, set: FieldSet, search: Search, wishes: [Wish]) {
+  require set != FieldSet {}
+  require every ending: Family {
+    if search.is_ending(set, ending) { is_floor_with(count, ending, set, search, wishes) }
+  }
+
+  claim is_floor(count, set, search, wishes)
+
+  prove every steps: List<Family> {
+    if search.leads(FieldSet {}, steps, set) { count <= opposed_in(steps, wishes) }
+  } by {
+    spec last = steps[steps.size - 1]
+    floor_holds(
+      count - opposed_parents(last, wishes),
+      set.minus(last.child),
+      search,
+      wishes,
+      steps[..steps.size - 1],
+    )
+  }
+
+  unfold is_floor(count, set, search, wishes)
+}
+
+proof fn floor_holds(count: Int, set: FieldSet, search: Search, wishes: [Wish], steps: [Family]) {
+  require is_floor(count, set, search, wishes), search.leads(FieldSet {}, steps, set)
+  claim count <= opposed_in(steps, wishes)
+
+  way_is_short(search, FieldSet {}, steps, set)
+  unfold is_floor(count, set, search, wishes)
+}
+
+proof fn nothing_is_opposed(families: [Family], wishes: [Wish]) {
+  require every family in families {
+    family.child < wishes.size and family.parents.among(wishes[family.child].opposed).bits == 0
+  }
+
+  claim opposed_in(families, wishes) == 0
+
+  prove every family in families { opposed_parents(family, wishes) == 0 }
+}
+
+proof fn counts_agree(
+  families: [Family],
+  wishes: [Wish],
+  possible: [FieldSet],
+  preferred: [FieldSet],
+) {
+  require are_wishes(wishes, possible, preferred)
+  claim opposed_in(families, wishes) == opposed_count(families, possible, preferred)
+
+  prove every family in families {
+    opposed_parents(family, wishes) == opposed_links(family, possible, preferred)
+  }
+}
+
+spec fn are_wishes(wishes: [Wish], possible: [FieldSet], preferred: [FieldSet]) -> Bool {
+  wishes.size == possible.size and every child, own in wishes {
+    every parent in 0..field_set.capacity {
+      own.opposed.has(parent) == is_opposed(parent, child, possible, preferred)
+    }
+  }
+}
