@@ -10,6 +10,7 @@ part proofs/choosing
 part proofs/harm
 part proofs/naming
 part proofs/placing
+part proofs/preferring
 part proofs/unsettled
 
 import ./best_gain { impossible }
@@ -114,6 +115,11 @@ pub fn learn(records: Records, settings: Settings) -> Network fails Problem {
     }
   }
 
+  // No other right answer has fewer unsettled links that point against a preference.
+  claim if succeeds and logs_rise_to(records.size) {
+    question.is_closest(question.families_of(result.tables))
+  }
+
   study = Study.run(records, settings)
   network = study.network(records)
 
@@ -145,8 +151,11 @@ data Study {
 }
 
 fn Study.run(records: Records, settings: Settings) -> Study fails Problem {
-  claim if succeeds { result.is_of(Question { records, settings }) }
+  spec question = Question { records, settings }
+
+  claim if succeeds { result.is_of(question) }
   claim if succeeds { result.has_chosen() }
+  claim if succeeds and logs_rise_to(records.size) { question.is_closest(result.families) }
 
   rules = settings.parent_rules(records.fields)
   if records.size == 0 { fail :no_records }
@@ -158,7 +167,9 @@ fn Study.run(records: Records, settings: Settings) -> Study fails Problem {
   preferred = settings.preferred_parents(records.fields)
   families = preferences.closest_network(search, possible_parents, preferred)
   proof way_is_arranged(search, families, search.all_fields())
-  Study { rules, price, columns, search, possible_parents, families }
+  study = Study { rules, price, columns, search, possible_parents, families }
+  proof choice_is_closest(study, question, preferred)
+  study
 }
 
 fn Study.network(self, records: Records) -> Network {

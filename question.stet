@@ -128,6 +128,33 @@ pub spec fn Question.is_optional(self, family: Family, parent: Int) -> Bool {
     and not @settings.required.has(Link { from: fields[parent], to: fields[family.child] })
 }
 
+// No right answer has fewer unsettled links that point against a preference.
+pub spec fn Question.is_closest(self, families: [Family]) -> Bool {
+  opaque
+
+  every rival: List<Family> {
+    if @is_answer(rival) { @opposed_count(families) <= @opposed_count(rival) }
+  }
+}
+
+pub spec fn Question.opposed_count(self, families: [Family]) -> Int {
+  families.sum(family => @opposed_parents(family))
+}
+
+pub spec fn Question.opposed_parents(self, family: Family) -> Int {
+  range_list(0, field_set.capacity)
+    .count(parent => has_bit32(family.parents.bits, parent) and @is_opposed(parent, family.child))
+}
+
+// This link would be unsettled, and the other direction is preferred.
+pub spec fn Question.is_opposed(self, parent: Int, child: Int) -> Bool {
+  opaque
+
+  from = @records.fields.get(parent) else return false
+  to = @records.fields.get(child) else return false
+  @could_reverse(Link { from, to }) and @settings.preferred.has(Link { from: to, to: from })
+}
+
 // With these links added to the settings, the best score falls by this amount. There's no amount
 // just when no network is allowed any more.
 pub spec fn Question.is_cost(self, amount: F64?, required: [Link], forbidden: [Link]) -> Bool {

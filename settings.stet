@@ -167,7 +167,20 @@ internal spec fn Settings.is_rule_for(self, fields: [Text], child: Text, rule: P
 
 // Returns, for each field, the fields that are preferred as its parents.
 internal fn Settings.preferred_parents(self, fields: [Text]) -> List<FieldSet> {
+  require fields.size <= field_set.capacity
+  claim @are_preferred(result, fields)
+
   fields.map(child => linked_to(child, @preferred, fields))
+}
+
+internal spec fn Settings.are_preferred(self, sets: [FieldSet], fields: [Text]) -> Bool {
+  sets.size == fields.size and every child, parents in sets {
+    every parent in 0..field_set.capacity {
+      parents.has(parent)
+        == (parent < fields.size
+          and @preferred.has(Link { from: fields[parent], to: fields[child] }))
+    }
+  }
 }
 
 fn linked_to(child: Text, links: [Link], fields: [Text]) -> FieldSet {
