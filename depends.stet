@@ -83,6 +83,14 @@ pub fn learn(records: Records, settings: Settings) -> Network fails Problem {
     every counts in result.tables { counts.cells.sum(cell => cell.count) == records.size }
   }
 
+  // The claims below speak of families, which have just the links that the user sees.
+  claim if succeeds {
+    every link: Link {
+      result.has_link(link.from, link.to)
+        == has_named_link(question.families_of(result.tables), records.fields, link.from, link.to)
+    }
+  }
+
   // An optional parent is kept only if dropping it would worsen the score, alone or with others.
   claim if succeeds {
     question.loses_by_any_drop(question.families_of(result.tables))
@@ -120,6 +128,13 @@ pub fn learn(records: Records, settings: Settings) -> Network fails Problem {
     question.is_closest(question.families_of(result.tables))
   }
 
+  // A preference that has no other to clash with is never left opposed.
+  claim if succeeds and logs_rise_to(records.size) and settings.preferred.size == 1 {
+    every link in result.unsettled {
+      not settings.preferred.has(Link { from: link.to, to: link.from })
+    }
+  }
+
   study = Study.run(records, settings)
   network = study.network(records)
 
@@ -136,6 +151,16 @@ pub fn learn(records: Records, settings: Settings) -> Network fails Problem {
     search, rules, question, families, tables, study.possible_parents, network.unsettled,
   )
   proof knowledge_settles(question)
+  proof links_are_named(network, families, records.fields)
+  prove every link in network.unsettled {
+    if logs_rise_to(records.size) and settings.preferred.size == 1 {
+      not settings.preferred.has(Link { from: link.to, to: link.from })
+    }
+  } by {
+    if settings.preferred.has(Link { from: link.to, to: link.from }) {
+      lone_preference_wins(question, families, link)
+    }
+  }
 
   network
 }

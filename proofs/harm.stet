@@ -94,3 +94,74 @@ proof fn best_choice_is_free(question: Question, found: List<Family>, choice: Ch
 
   if cost is :loss(amount) and choice.is_made_by(found) { unfold choice.costs(amount, question) }
 }
+
+proof fn links_are_named(network: Network, families: [Family], fields: [Text]) {
+  require has_tables_for(network, families, fields)
+  claim every link: Link {
+    network.has_link(link.from, link.to) == has_named_link(families, fields, link.from, link.to)
+  }
+}
+
+// If a lone preference is opposed, the right answer that reverses that link has none opposed.
+proof fn lone_preference_wins(question: Question, found: List<Family>, link: Link) {
+  require question.records.fields.size <= field_set.capacity
+  require question.is_closest(found), question.settings.preferred.size == 1
+  require question.settings.preferred.has(Link { from: link.to, to: link.from })
+  claim not (question.could_reverse(link)
+    and has_named_link(found, question.records.fields, link.from, link.to))
+
+  spec fields = question.records.fields
+  if question.could_reverse(link) and has_named_link(found, fields, link.from, link.to) {
+    opposed_link_counts(question, found, link)
+    unfold question.is_closest(found)
+    prove every rival: List<Family> {
+      if question.is_answer(rival) and has_named_link(rival, fields, link.to, link.from) {
+        question.opposed_count(rival) == 0
+      }
+    } by {
+      followed_counts_nothing(question, rival, link)
+    }
+  }
+}
+
+proof fn opposed_link_counts(question: Question, families: [Family], link: Link) {
+  require question.settings.preferred.has(Link { from: link.to, to: link.from })
+  require question.could_reverse(link)
+  require has_named_link(families, question.records.fields, link.from, link.to)
+  claim question.opposed_count(families) > 0
+
+  spec fields = question.records.fields
+  prove every family in families {
+    every parent in 0..min(fields.size, field_set.capacity) {
+      if family.parents.has(parent)
+          and fields[parent] == link.from
+          and fields.get(family.child) == link.to {
+        question.opposed_parents(family) > 0
+      }
+    }
+  } by {
+    unfold question.is_opposed(parent, family.child)
+    prove has_bit32(family.parents.bits, parent) and question.is_opposed(parent, family.child)
+  }
+
+  prove every family in families { question.opposed_parents(family) >= 0 }
+  prove any family in families { question.opposed_parents(family) > 0 }
+}
+
+proof fn followed_counts_nothing(question: Question, families: [Family], link: Link) {
+  require question.settings.preferred.size == 1, search.is_arranged(families)
+  require question.settings.preferred.has(Link { from: link.to, to: link.from })
+  require has_named_link(families, question.records.fields, link.to, link.from)
+  claim question.opposed_count(families) == 0
+
+  prove not has_named_link(families, question.records.fields, link.from, link.to)
+  prove every family in families {
+    every parent in 0..field_set.capacity {
+      not (family.parents.has(parent) and question.is_opposed(parent, family.child))
+    }
+  } by {
+    unfold question.is_opposed(parent, family.child)
+  }
+
+  prove every family in families { question.opposed_parents(family) == 0 }
+}
