@@ -74,7 +74,6 @@ internal fn closest_network(
   usual = search.best_network()
   parents = usual.sorted_by(family => family.child).map(family => family.parents)
   wishes = List.filled_by(possible.size, field => wish(field, parents, possible, preferred))
-  prove are_wishes(wishes, possible, preferred)
   prove every families: List<Family> {
     opposed_in(families, wishes) == opposed_count(families, possible, preferred)
   } by {
@@ -95,14 +94,7 @@ internal fn closest_network(
   }
 
   var regrets = Regrets { search, wishes, known: List.filled(search.totals.size, none) }
-  closest = regrets.closest()
-  prove every rival: List<Family> {
-    if search.is_best(rival) { opposed_in(closest, wishes) <= opposed_in(rival, wishes) }
-  } by {
-    floor_holds(opposed_in(closest, wishes), search.all_fields(), search, wishes, rival)
-  }
-
-  closest
+  regrets.closest()
 }
 
 fn wish(field: Field, usual: [FieldSet], possible: [FieldSet], preferred: [FieldSet]) -> Wish {
@@ -149,7 +141,7 @@ fn Regrets.closest(edit self) -> List<Family> {
   var families = List<Family>(), so_far = Regret {}, left = @search.all_fields()
   least = @least(left)
   while left != FieldSet {} {
-    invariant @search == old @search and @wishes == old @wishes
+    // These families complete a best network on the fields that are left to a best one on all.
     invariant @search.leads(left, families, all)
     invariant opposed_in(families, @wishes) == so_far.opposed <= least.opposed
     decreases left.bits
@@ -161,7 +153,6 @@ fn Regrets.closest(edit self) -> List<Family> {
     left = left.minus(family.child)
   }
 
-  proof floor_may_fall(least.opposed, opposed_in(families, @wishes), all, @search, @wishes)
   families
 }
 
@@ -184,7 +175,6 @@ fn Regrets.least(edit self, set: FieldSet) -> Regret {
   claim is_floor(result.opposed, set, @search, @wishes)
   decreases 2 * set.bits
 
-  proof zero_is_a_floor(set, @search, @wishes)
   if set == FieldSet {} { return Regret {} }
   if @known[set.bits] is some(regret) { return regret }
 
@@ -192,7 +182,6 @@ fn Regrets.least(edit self, set: FieldSet) -> Regret {
   var least: Regret? = none
   endings = @search.best_endings(set)
   for at, ending in reverse endings {
-    invariant @search == old @search and @wishes == old @wishes
     invariant every done in endings[at..] {
       least is some(lowest) and is_floor_with(lowest.opposed, done, set, @search, @wishes)
     }

@@ -63,10 +63,6 @@ proof fn answers_ignore_preferences(one: Question, other: Question) {
   prove every family: Family {
     one.needs_its_parents(family) == other.needs_its_parents(family)
   }
-
-  prove every families: List<Family> {
-    one.allows(families) == other.allows(families) and one.score(families) == other.score(families)
-  }
 }
 
 // No question that's put to one of a network's tables stops the program.

@@ -113,7 +113,6 @@ proof fn lone_preference_wins(question: Question, found: List<Family>, link: Lin
   spec fields = question.records.fields
   if question.could_reverse(link) and has_named_link(found, fields, link.from, link.to) {
     opposed_link_counts(question, found, link)
-    unfold question.is_closest(found)
     prove every rival: List<Family> {
       if question.is_answer(rival) and has_named_link(rival, fields, link.to, link.from) {
         question.opposed_count(rival) == 0
@@ -140,12 +139,8 @@ proof fn opposed_link_counts(question: Question, families: [Family], link: Link)
       }
     }
   } by {
-    unfold question.is_opposed(parent, family.child)
     prove has_bit32(family.parents.bits, parent) and question.is_opposed(parent, family.child)
   }
-
-  prove every family in families { question.opposed_parents(family) >= 0 }
-  prove any family in families { question.opposed_parents(family) > 0 }
 }
 
 proof fn followed_counts_nothing(question: Question, families: [Family], link: Link) {
@@ -154,13 +149,10 @@ proof fn followed_counts_nothing(question: Question, families: [Family], link: L
   require has_named_link(families, question.records.fields, link.to, link.from)
   claim question.opposed_count(families) == 0
 
-  prove not has_named_link(families, question.records.fields, link.from, link.to)
   prove every family in families {
     every parent in 0..field_set.capacity {
       not (family.parents.has(parent) and question.is_opposed(parent, family.child))
     }
-  } by {
-    unfold question.is_opposed(parent, family.child)
   }
 
   prove every family in families { question.opposed_parents(family) == 0 }

@@ -25,10 +25,10 @@ proof fn choice_is_closest(study: Study, question: Question, preferred: [FieldSe
     } by {
       answers_are_the_best(study.search, study.rules, question, study.families, rival)
       opposed_counts_agree(study, question, preferred, study.families)
+
+      // The rival's links are counted the same way.
       opposed_counts_agree(study, question, preferred, rival)
     }
-
-    unfold question.is_closest(study.families)
   }
 }
 
@@ -51,11 +51,6 @@ proof fn opposed_counts_agree(
   } by {
     opposed_agrees(study, question, preferred, parent, child)
   }
-
-  prove every family in families {
-    question.opposed_parents(family)
-      == preferences.opposed_links(family, study.possible_parents, preferred)
-  }
 }
 
 proof fn opposed_agrees(
@@ -70,7 +65,6 @@ proof fn opposed_agrees(
   claim question.is_opposed(parent, child)
     == preferences.is_opposed(parent, child, study.possible_parents, preferred)
 
-  unfold question.is_opposed(parent, child)
   if parent < study.rules.size and child < study.rules.size {
     reversal_is_possible(study.search, study.rules, question, study.families, parent, child)
   }

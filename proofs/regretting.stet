@@ -36,20 +36,6 @@ spec fn is_floor_with(
   is_floor(count - opposed_parents(ending, wishes), set.minus(ending.child), search, wishes)
 }
 
-proof fn zero_is_a_floor(set: FieldSet, search: Search, wishes: [Wish]) {
-  claim is_floor(0, set, search, wishes)
-
-  unfold is_floor(0, set, search, wishes)
-}
-
-proof fn floor_may_fall(count: Int, lower: Int, set: FieldSet, search: Search, wishes: [Wish]) {
-  require is_floor(count, set, search, wishes), lower <= count
-  claim is_floor(lower, set, search, wishes)
-
-  unfold is_floor(count, set, search, wishes)
-  unfold is_floor(lower, set, search, wishes)
-}
-
 proof fn floors_may_fall(set: FieldSet, search: Search, wishes: [Wish]) {
   claim every ending: Family {
     every count: u16 {
@@ -59,9 +45,6 @@ proof fn floors_may_fall(set: FieldSet, search: Search, wishes: [Wish]) {
         }
       }
     }
-  } by {
-    spec own = opposed_parents(ending, wishes)
-    floor_may_fall(count - own, lower - own, set.minus(ending.child), search, wishes)
   }
 }
 
@@ -85,8 +68,6 @@ proof fn endings_give_floor(count: Int, set: FieldSet, search: Search, wishes: [
       steps[..steps.size - 1],
     )
   }
-
-  unfold is_floor(count, set, search, wishes)
 }
 
 proof fn floor_holds(count: Int, set: FieldSet, search: Search, wishes: [Wish], steps: [Family]) {
@@ -94,7 +75,6 @@ proof fn floor_holds(count: Int, set: FieldSet, search: Search, wishes: [Wish], 
   claim count <= opposed_in(steps, wishes)
 
   way_is_short(search, FieldSet {}, steps, set)
-  unfold is_floor(count, set, search, wishes)
 }
 
 proof fn nothing_is_opposed(families: [Family], wishes: [Wish]) {
@@ -103,8 +83,6 @@ proof fn nothing_is_opposed(families: [Family], wishes: [Wish]) {
   }
 
   claim opposed_in(families, wishes) == 0
-
-  prove every family in families { opposed_parents(family, wishes) == 0 }
 }
 
 proof fn counts_agree(
