@@ -7,7 +7,7 @@ import random
 import tasks
 
 // The first field is a coin toss, and each of the others usually copies it.
-fn hub(field_count: Int) -> Records {
+pub fn hub(field_count: Int) -> Records {
   var records = Records.new(List.filled_by(field_count, field => "f{field}")), rng = random.new(3)
   for _ in 0..10_000 {
     toss = rng.below(2)
@@ -19,7 +19,7 @@ fn hub(field_count: Int) -> Records {
   records
 }
 
-fn learn_within(cpu_time: Duration, records: Records, settings: Settings) -> Network {
+pub fn learn_within(cpu_time: Duration, records: Records, settings: Settings) -> Network {
   tasks.isolated(limits: tasks.Limits { cpu: :total(cpu_time) }, () => {
     depends.learn(records, settings)
   })

@@ -49,6 +49,13 @@ fn check_chain(field_count: Int, known: Int) {
   network = depends.learn(records, Settings { max_parents: 2, required: [chain[known]] })
   if network.links() != chain { panic("the chain has the links {network.links()}") }
   if network.unsettled != chain[..known] { panic("the chain leaves {network.unsettled} unsettled") }
+
+  // Preferring the whole chain backward turns just the links that were unsettled.
+  preferred = chain.map(link => Link { from: link.to, to: link.from })
+  turned = depends.learn(records, Settings { max_parents: 2, required: [chain[known]], preferred })
+  if turned.links() != preferred[..known].reversed() + chain[known..] {
+    panic("the turned chain has the links {turned.links()}")
+  }
 }
 
 fn main() {
