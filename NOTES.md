@@ -9,7 +9,8 @@
 2. May following a preference add or drop other links? If any of three fields follows from the other
    two, reversing one link moves the other to a pair that had none. I read "does nothing to a
    settled link, or to a pair with no link" as being about the preference's own pair. So the
-   preference is followed, and other pairs gain or lose a link only if there's no other way.
+   preference is followed, and other pairs gain or lose a link only if there's no other way. A pair
+   with a preference may lose its link too, where that's as good and avoids a clash.
 
 ## Rules that must always hold
 1. No field depends on itself, directly or through others.

@@ -30,6 +30,10 @@ fn main() {
   informed = learn(records, Settings { max_parents: 2, required: [Link { from: "rain", to: "lawn" }] })
   Console.print("{informed.unsettled.size} unsettled")  // 0 unsettled
 
+  // Preferring one turns a link that's unsettled, and leaves it listed as that.
+  turned = learn(records, Settings { max_parents: 2, preferred: [Link { from: "lawn", to: "rain" }] })
+  Console.print(turned.unsettled.map(link => "{link}").join(", "))  // lawn -> rain, lawn -> shoes
+
   // The parents are learned, so on other records lawn may not be one, and then `count` fails.
   shoes = informed.table_of("shoes") else panic("every field has a table")
   muddy = shoes.count("muddy", given: [("lawn", "wet")]) catch problem {
@@ -49,6 +53,7 @@ demo/main.stet does this for a CSV file, and prints the report that's described 
 | `max_parents` | The most parents that a field may have, counting required ones |
 | `parent_limits` | A Map of limits for particular fields, which replace `max_parents` for them |
 | `required`, `forbidden` | Lists of `Link { from, to }`. To keep two fields apart, forbid both directions |
+| `preferred` | A list of Links: the directions that unsettled links should have. None by default |
 | `penalty` | The price of each free parameter: `:bic` (the default), `:aic` or `:per_parameter(2.5)` |
 | `max_fields` | The widest table to accept: 24 by default, and at most 32 |
 
@@ -60,9 +65,10 @@ demo/main.stet does this for a CSV file, and prints the report that's described 
 | `score` | The log-likelihood of the records (in natural logarithms), less the penalty |
 
 `learn` fails with a `Problem` that says what's wrong if there are no records, a name or the penalty
-is invalid, the table is too wide, or no network could follow the settings. A link shows statistical
-dependence, which needn't be a cause. Only an exact tie makes a link unsettled, so with few records
-a direction can look settled by chance. The report shows by how much it won.
+is invalid, the table is too wide, a pair is preferred both ways, or no network could follow the
+settings. A link shows statistical dependence, which needn't be a cause. Only an exact tie makes a
+link unsettled, so with few records a direction can look settled by chance. The report shows by how
+much it won.
 
 A table's `count(value, given)` returns the number of records that have the value and all that's
 given. `given` pairs parents' names with categories, in any order, and a parent that's left out may
@@ -79,6 +85,31 @@ each. On a wide table, a high limit costs far more, since so many parent sets ha
 With no limit, 24 fields take 2.5 minutes and 2.7 GB, and with no penalty either, 20 fields take a
 minute. 32 fields need over 70 GB. `max_fields` only limits the width, and not the work, and running
 out of memory ends the program.
+
+## Preferred directions
+Where the data can't settle a link, the order of your columns picks its direction, unless you list
+one in `preferred`. The link then points your way, the count tables follow it, and it's still in
+`unsettled`. Preferences only choose among the best networks, so they never cost any score.
+- A preference does nothing to a settled link, or to a pair with no link. It's harmless to prefer a
+  link that's forbidden, the reverse of a required one, a link from a field to itself, or one twice.
+- Other unsettled links turn only if they have to. Above, preferring shoes -> lawn gives
+  lawn -> rain too. Now and then, a link can only be turned by adding or dropping others, as when
+  any of three fields follows from the other two. That's done too, if there's no other way. And a
+  pair loses its link, if that costs nothing and leaves fewer links against your preferences.
+- Preferences can clash. Above, either rain -> lawn or shoes -> lawn can be had, but the two
+  together score worse. You then get a network with as few unsettled links against your preferences
+  as possible, and the order of the columns breaks a tie. The order of the list plays no part. To
+  see which gave way, look for their reverses in `unsettled`.
+- An unknown name fails with `:unknown_field(name)`, and preferring both directions between two
+  fields with `:preferred_both_ways(link)`.
+- A report has the same network. Its costs and verdicts are as they'd be with no preferences.
+
+Preferences cost next to no time unless a link has to be turned. Then there's one more pass over the
+best networks, however many preferences you list. With 10,000 records and three parents each, that
+took up to 0.03 s on 13 fields. On 24 it added a tenth to the time for a chain, half for a table
+whose fields all depend on one or are mostly unrelated, and 150% in the worst case found, when all
+were copies of one. It also takes up to 170 MB more. Like the search, that doubles with each further
+field.
 
 ## How far to trust each link
 `learn_with_report` takes what `learn` takes, and fails just as it does. It returns a `Report` with
@@ -172,6 +203,9 @@ falls from one whole number to the next, up to the number of records.
 - The unsettled links are just those of its links that another right answer reverses. A right answer
   follows the settings, has the best score and needs all its optional parents.
 - A link that's required, or whose reverse is forbidden, is never called unsettled.
+- A settled link is never reversed, whatever you prefer.
+- No right answer has fewer unsettled links that point against your preferences. If you list just
+  one preference, no unsettled link points against it.
 - A choice is ruled out just when no network could follow the settings with that choice added.
 - Any other choice's cost is the best score less the best with that choice added. The difference is
   never negative, and is 0 for the network's own choices. Turning it into a float is only tested,
@@ -195,6 +229,10 @@ refuse or panic.
 - `Records.of` stores the rows that it's given. Only their number is proved.
 - The defaults, the order of the results, that they list nothing twice, and which of several best
   networks is returned.
+- With no preference to act on, the network is the one that the order of the fields picks. Otherwise
+  a link is turned sooner than dropped, and as little else changes as possible.
+- Preferences leave a report's costs and verdicts as they were. They're refused just for an unknown
+  name, or a pair that's listed both ways.
 - The work of learning stays within one budget on 13 fields, whatever depends on what.
 - A report that fails, and a choice that's ruled out, give the same `Problem` as `learn` would.
 - Which choices are close, the other three verdicts, and that no firm arrow is missed.
@@ -205,6 +243,9 @@ network. One tries every graph on up to four fields, and the other every set of 
 twelve. A script also recovers known networks from a million records of 12 fields and from 10,000
 of 24, and checks the unsettled links of a chain of 22. A second limits the time that two crowded
 tables take, and a third runs the examples above.
+
+The choice that preferences make is checked against every graph on up to four fields. A script tries
+them on 60 samples of 13 shuffled columns, and limits the time that they take on 22 crowded fields.
 
 The report's costs are checked against every graph on up to four fields, and by learning again with
 each choice on up to ten. A script checks that it takes at most ten times as long as learning, on a

@@ -25,7 +25,8 @@ pub data Settings {
   penalty: Penalty = :bic,
   // The search takes 17 bytes for each subset of the fields, which is 285 MB at 24 fields. This
   // limit keeps that from using up the machine's memory by surprise. Scoring the sets of parents
-  // takes more, which grows with `max_parents`. A report takes 48 bytes for each subset.
+  // takes more, which grows with `max_parents`. A report takes 48 bytes for each subset, and
+  // following preferences up to 27.
   max_fields: FieldCount = 24,
 }
 
