@@ -182,40 +182,46 @@ parents, they took 11 minutes and 2.7 GB. On a wider table, allow three times th
 learning needs.
 
 ## What's proved
-Whenever `learn` returns a network, for any number of fields:
+These hold for any number of fields. The proofs don't show that `learn` or `learn_with_report`
+returns, or how soon: either could still refuse or panic.
+
+Whenever `learn` returns a network:
 - Following its links never leads back to the start. Each field has one table, after its parents'.
 - It has every required link and no forbidden one, and no field has more parents than its limit.
 - Each count table adds up exactly to the number of records that were added.
 - Dropping a parent that wasn't required would worsen the score, alone or with others.
 - No call of `count` on one of its tables panics. It fails just when a name isn't a parent or is
-  repeated, and otherwise returns the total of the cells that match what was asked.
+  repeated, and otherwise returns the total of the cells that match what was asked. That each cell
+  has the right count is only tested.
 
 Whenever `learn_with_report` returns a report:
-- `learn` succeeds too, with the very same network. And whenever it fails, so does `learn`.
+- Its network is the very one that `learn` returns. The two calls fail on the same inputs.
 - Every pair of fields is listed. A lookup fails just for a name that's unknown or given twice, and
-  otherwise has the listed pair's costs, each with its own direction.
+  otherwise gives that pair's costs, the way round that you asked for.
 - `verdict` fails just for a margin that's negative or not a number. It only gives a firm arrow if
-  that direction is the one choice that's close.
+  that direction is the one choice that's close. Comparing a cost with the margin is only tested.
 
-These are proved on one condition, which is itself only tested: that the package's logarithm never
-falls from one whole number to the next, up to the number of records.
-- No other network that follows the settings scores better.
-- The unsettled links are just those of its links that another right answer reverses. A right answer
-  follows the settings, has the best score and needs all its optional parents.
+The rest are proved on one condition, which is itself only tested: that the package's logarithm
+never falls from one whole number to the next, up to the number of records. A *best network* here is
+one that follows the settings, has the best score, and would score worse if it lost one or more of the
+parents that you didn't require.
+- No other network that follows the settings scores better than the one you get.
+- A link is listed as unsettled just when some best network has it reversed.
 - A link that's required, or whose reverse is forbidden, is never called unsettled.
-- A settled link is never reversed, whatever you prefer.
-- No right answer has fewer unsettled links that point against your preferences. If you list just
-  one preference, no unsettled link points against it.
-- A choice is ruled out just when no network could follow the settings with that choice added.
-- Any other choice's cost is the best score less the best with that choice added. The difference is
+- A settled link is never reversed, whatever you prefer. It can still be dropped, if a best network
+  does without it.
+- No best network has fewer unsettled links that point against your preferences. If you list just
+  one preference, no unsettled link points against it. Dropping the link would meet this rule too:
+  that it's turned where it can be is only tested.
+- In a report, a choice is ruled out just when no network could follow both it and the settings.
+- Any other choice costs exactly the score that you'd lose by adding it to the settings. That's
   never negative, and is 0 for the network's own choices. Turning it into a float is only tested,
   and so is any cost above about 1e23.
 
-The score in these claims is defined in exact.stet, and a right answer in question.stet. It's worked
-out from the stored records, and `Records.add` is proved to count its record and no other. It uses
-the package's own fixed-point logarithm and its rounding of a custom penalty, which the proofs take
-as they are. The proofs don't show that `learn` or `learn_with_report` returns: either could still
-refuse or panic.
+The score in these rules is worked out from the stored records, and `Records.add` is proved to count
+its record and no other. The score uses the package's own fixed-point logarithm, and its rounding of
+a custom penalty. That those are close to the real numbers is only tested. exact.stet defines the
+score, and question.stet a best network (`is_answer`).
 
 ## What's only tested
 - The logarithm is close to the real one. It rises at every step up to a million, and at random
@@ -233,7 +239,8 @@ refuse or panic.
   a link is turned sooner than dropped, and as little else changes as possible.
 - Preferences leave a report's costs and verdicts as they were. They're refused just for an unknown
   name, or a pair that's listed both ways.
-- The work of learning stays within one budget on 13 fields, whatever depends on what.
+- The work of learning stays within one budget on 13 fields that are noisy copies of each other or
+  of a hidden cause. Other tables can take far longer, as REVIEWS.md shows.
 - A report that fails, and a choice that's ruled out, give the same `Problem` as `learn` would.
 - Which choices are close, the other three verdicts, and that no firm arrow is missed.
 - Which `PairError` a lookup gets, and that reversing an unsettled link costs 0.
