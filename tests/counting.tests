@@ -37,6 +37,14 @@ test "a parent is given by name, or left out" {
   expect shoes.count("muddy") == 40 and shoes.count("clean") == 80
 }
 
+test "a copy of the cells can be sorted, and the table counts as before" {
+  rain = learned_table(garden(), "rain")
+  var cells = copy rain.cells
+  cells.sort_by(cell => cell.count)
+  expect cells.map(cell => "{cell.value} {cell.count}") == ["yes 40", "no 80"]
+  expect rain.count("yes") == 40 and rain.count("no") == 80
+}
+
 test "any of the parents may be given, in any order" {
   shoes = learned_table(garden(), "shoes", [link("rain", "shoes"), link("lawn", "shoes")])
   expect shoes.count("clean", given: [("rain", "no"), ("lawn", "wet")]) == 20
