@@ -66,7 +66,7 @@ pub CountError is Shown {
 // any category. It fails at the first name that isn't a parent, or else at one that's repeated.
 pub fn CountTable.count(self, value: Str, given: [(Text, Text)] = []) -> Int fails CountError {
   claim succeeds == @can_answer(given)
-  claim if succeeds and @is_well_formed() {
+  claim if succeeds {
     result == @cells.sum(cell => if @is_asked_for(cell, value, given) { cell.count } else { 0 })
   }
 

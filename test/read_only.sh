@@ -14,7 +14,7 @@ rm -f src/*.tests
 # Writes a program that does this with `rain`, its own copy of the garden's table, and then counts.
 write_program() {
   cat > src/main.stet <<END
-import local/depends { Records, Settings, learn }
+import local/depends { Cell, CountTable, Records, Settings, learn }
 
 fn main() {
   var records = Records.new(["rain", "lawn"])
@@ -42,3 +42,18 @@ expect_refused() {
 }
 
 expect_refused 'rain.cells.sort_by(cell => cell.count)'
+
+# These keep the cells in order, so the package's claims alone wouldn't notice them.
+expect_refused 'rain.cells[0].count = 1'
+expect_refused 'for edit cell in rain.cells { cell.value += "!" }'
+expect_refused 'rain.cells.clear()'
+expect_refused 'rain.parents.reverse()'
+expect_refused 'rain.field = "lawn"'
+expect_refused 'rain = CountTable { ..rain, cells: rain.cells[1..] }'
+expect_refused 'rain = CountTable { field: "rain", parents: [], cells: [] }'
+
+write_program 'var cells: List<Cell> = copy rain.cells
+  cells.sort_by(cell => cell.count)
+  for cell in cells { Console.print("{cell.value} {cell.count}") }'
+stet run src/main.stet > printed
+printf 'yes 40\nno 80\n40 80\n' | diff - printed
