@@ -21,8 +21,8 @@
    dropped alone or with others that I didn't require.
 5. No network that follows my instructions scores better than the one I get.
 6. I'm told of every link that could as well point the other way, and of no other.
-7. A count that I'm given is exactly the number of my records that match what I asked, whichever
-   parents were learned.
+7. Any count that a table gives me is exactly the number of my records that match what I asked,
+   whichever parents were learned, and whatever I've done with the table.
 8. No question that I put to a count table stops my program.
 9. Each cost in a report is exactly the score that I'd lose by adding that choice and learning
    again.
@@ -62,8 +62,6 @@
   refused as a cycle.
 - `count` refuses a parent that's named twice, even with the same category. If it's also given a name
   that isn't a parent, it reports that one.
-- Rules 7 and 8 are about the tables that `learn` returns. One that's built or edited by hand has to
-  keep its cells sorted and distinct, and its total within an Int.
 - The margin is given when a verdict is asked for, so the call that makes the report can't fail over
   it. An infinite margin is allowed.
 - A cost is worked out exactly and then rounded to a float, and that float is what's compared with

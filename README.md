@@ -78,6 +78,9 @@ and naming fewer reads all the cells. It fails with a `CountError`:
   table's parents, such as a misspelled one or the table's own field
 - `:repeated_parent(name)` if a parent is named twice
 
+A table is read-only, and a program that edits or builds one doesn't compile. To show its cells in
+another order, sort a copy of them, as in `counts.cells.sorted_by(cell => cell.count)`.
+
 With up to three parents each, a dozen fields take about 0.04 s for 10,000 records, and 1 s for a
 million (11 s with no limit on parents). Each further field about doubles the search's time and
 memory: with 10,000 records, 24 fields take 5 to 17 s and 280 MB, or up to 25 s with five parents
@@ -249,7 +252,8 @@ Two models that use floats check the score, the cells, the refusals and the prov
 network. One tries every graph on up to four fields, and the other every set of parents on up to
 twelve. A script also recovers known networks from a million records of 12 fields and from 10,000
 of 24, and checks the unsettled links of a chain of 22. A second limits the time that two crowded
-tables take, and a third runs the examples above.
+tables take, and a third runs the examples above. A fourth checks that programs which edit or build a
+table are refused.
 
 The choice that preferences make is checked against every graph on up to four fields. A script tries
 them on 60 samples of 13 shuffled columns, and limits the time that they take on 22 crowded fields.

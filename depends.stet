@@ -51,7 +51,6 @@ pub type Network {
   pub readonly score: F64,
 }
   claim is_parents_first(@tables)
-  claim every counts in @tables { counts.is_well_formed() }
 
 // Returns a network with the best score of all those that the settings allow. Its unsettled links
 // point the preferred way, as far as they all can at once. It fails if there are no records, or if
@@ -209,7 +208,6 @@ fn count_tables(records: Records, families: [Family]) -> List<CountTable> {
   claim result.size == families.size
   claim every at, counts in result { is_named_for(counts, families[at], records.fields) }
   claim every counts in result { counts.cells.sum(cell => cell.count) == records.size }
-  claim every counts in result { counts.is_well_formed() }
   claim if search.is_arranged(families) { is_parents_first(result) }
 
   families.map(family => count_table(records, family))
@@ -218,7 +216,6 @@ fn count_tables(records: Records, families: [Family]) -> List<CountTable> {
 fn count_table(records: Records, family: Family) -> CountTable {
   claim is_named_for(result, family, records.fields)
   claim result.cells.sum(cell => cell.count) == records.size
-  claim result.is_well_formed()
 
   records.count_table(family.child, family.parents.members())
 }

@@ -1,6 +1,6 @@
 // What follows from a Network's claims, in the words of someone who uses its links and tables.
 
-import ./depends { Link, Network, Records, Settings, learn }
+import ./depends { CountTable, Link, Network, Records, Settings, learn }
 import ./exact { logs_rise_to }
 import ./likelihood { Family }
 import ./question { Question }
@@ -65,10 +65,9 @@ proof fn answers_ignore_preferences(one: Question, other: Question) {
   }
 }
 
-// No question that's put to one of a network's tables stops the program.
-pub fn ask(network: Network, at: Int, value: Str, given: [(Text, Text)]) -> Int {
-  require 0 <= at < network.tables.size
+// No question that's put to a table stops the program.
+pub fn ask(counts: CountTable, value: Str, given: [(Text, Text)]) -> Int {
   claim never panics
 
-  network.tables[at].count(value, given)
+  counts.count(value, given)
 }

@@ -39,7 +39,13 @@ pub RecordsError is Shown {
 
 // How often each category of a field was seen with each combination of its parents' categories.
 // Combinations that were never seen have no cell. The cells are sorted by `given`, then `value`.
-pub data CountTable { field: Text, parents: List<Text>, cells: List<Cell> }
+// Only this module can build or change a table, so its counts are always those of some records.
+pub type CountTable {
+  pub readonly field: Text,
+  pub readonly parents: List<Text>,
+  pub readonly cells: List<Cell>,
+}
+  claim @is_well_formed()
 
 // `given` has one category for each of the table's parents, in their order.
 pub data Cell { given: List<Text>, value: Text, count: Int }
@@ -114,12 +120,10 @@ fn CountTable.wanted_categories(self, given: [(Text, Text)]) -> List<Text?> fail
 }
 
 fn CountTable.count_in_cell(self, value: Str, given: [Text]) -> Int {
-  claim if is_rising(@cells) { result == @cells.sum(cell => count_if(cell, value, given)) }
+  claim result == @cells.sum(cell => count_if(cell, value, given))
 
   at = @cells.partition_point(cell => (cell.given[..], cell.value[..]) < (given, value))
-  prove if is_rising(@cells) {
-    every other, cell in @cells { other == at or count_if(cell, value, given) == 0 }
-  }
+  prove every other, cell in @cells { other == at or count_if(cell, value, given) == 0 }
 
   if @cells.get(at) is some(cell) and cell.given == given and cell.value == value {
     cell.count
@@ -135,9 +139,9 @@ fn CountTable.count_across_cells(self, value: Str, wanted: [Text?]) -> Int {
   for at, cell in @cells {
     invariant total
       == @cells[..at].sum(other => if other.matches(value, wanted) { other.count } else { 0 })
-    invariant if @is_well_formed() { 0 <= total <= @cells[..at].sum(other => other.count) }
+    invariant 0 <= total <= @cells[..at].sum(other => other.count)
 
-    prove if @is_well_formed() { total + cell.count <= Int.max_value() } by {
+    prove total + cell.count <= Int.max_value() by {
       sum_join(@cells[..at + 1], @cells[at + 1..], other => other.count)
     }
 
@@ -241,7 +245,6 @@ spec fn has_met(known: Map<Text, ()>, value: Text, earlier: Map<Text, ()>) -> Bo
 }
 
 internal fn Records.count_table(self, field: Int, parents: [Int]) -> CountTable {
-  claim result.is_well_formed()
   claim result.cells.sum(cell => cell.count) == @size
   claim 0 <= field < @fields.size and result.field == @fields[field]
   claim result.parents.size == parents.size

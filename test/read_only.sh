@@ -34,8 +34,8 @@ END
 
 expect_refused() {
   write_program "$1"
-  if stet run src/main.stet > printed 2>&1 || ! grep -q "readonly" printed; then
-    echo "not refused as read-only: $1"
+  if stet run src/main.stet > printed 2>&1 || ! grep -q "error: private-field" printed; then
+    echo "not refused for writing a private field: $1"
     cat printed
     exit 1
   fi
