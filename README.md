@@ -167,13 +167,22 @@ One that's ruled out is never close.
 | `:firm_arrow(link)` | One direction | The fields are linked, and this way round |
 | `:either_way` | Both directions | They're linked, but don't rely on the direction |
 | `:doubtful` | Apart, and a direction or both | A weak link, or one that only just missed |
-| `:firmly_apart` | Apart | There's no direct link |
+| `:firmly_apart` | Apart | A link wouldn't repay its penalty. The fields may still be related |
 
 A cost isn't a probability. It's a gap between the scores of two networks, which depends on your
 penalty, and it takes no account of the other networks that come near. A verdict can be firm just
 because your settings rule the other choices out. And if a link's penalty is less than the margin,
 even unrelated fields can be doubtful: with BIC, a lone link between two-valued fields costs less
 than 3 for up to 400 records.
+
+**"Firmly apart" only means that a link doesn't repay its penalty, and that can hide a strong link
+between fields with many categories.** The penalty charges for every combination of categories, even
+those that never occur. In 10,000 records of 200 cities and their 50 countries, the city decides the
+country, yet with BIC the two are firmly apart. If you have such fields:
+- Learn again with a lower penalty, such as `:aic`, which links those two. It lets more chance links
+  in, too.
+- Merge the categories into fewer, or use more records.
+- Put a link that you know of in `required`. Its count table then shows how the fields go together.
 
 `verdict` fails with `InvalidMargin` if the margin is negative or not a number. `report.pair` fails
 with a `PairError`, which is `:unknown_field(name)`, or `:same_field(name)` for a name given twice.

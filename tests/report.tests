@@ -214,3 +214,27 @@ test "so may one at a vast price" {
   report = learn_with_report(records, Settings { max_parents: 1, penalty: :per_parameter(price) })
   expect is_near(report.pairs[0].first_to_second, price * F64((size - 1) * (size - 1)))
 }
+
+// Each of 200 cities is in one of 50 countries. The countries are merged into `areas`.
+fn places(record_count: Int, areas: Int = 50) -> Records {
+  Records.of(["city", "country"], List.filled_by(record_count, record => {
+    ["{record % 200}", "{record % 200 / 4 % areas}"].list()
+  }))
+}
+
+test "fields with many categories can be firmly apart, though one decides the other" {
+  report = learn_with_report(places(10_000), Settings { max_parents: 3 })
+  expect report.network.links() == [] and verdicts(report) == ["firmly apart"]
+  expect costs(report) == ["city and country: 5784.7844, 5784.7844, 0"]
+}
+
+test "a lower penalty, fewer categories or more records bring out such a link" {
+  (records, settings) = each(
+    (places(10_000), Settings { max_parents: 3, penalty: :aic }),
+    (places(10_000, areas: 5), Settings { max_parents: 3 }),
+    (places(20_000), Settings { max_parents: 3 }),
+  )
+
+  report = learn_with_report(records, settings)
+  expect report.network.links() == [link("city", "country")] and verdicts(report) == ["either way"]
+}
