@@ -70,6 +70,12 @@ settings. A link shows statistical dependence, which needn't be a cause. Only an
 link unsettled, so with few records a direction can look settled by chance. The report shows by how
 much it won.
 
+**Empty text is a category like any other, so fields that go missing together look dependent.** Just
+three records in which both are blank can link two unrelated fields of 1,000 records. Writing
+"unknown" in the gaps changes nothing. Unless being missing is what you're studying, leave incomplete
+records out or fill in their real values, and leave out a field that's often blank. To see whether a
+link rests on blanks, learn with and without those records.
+
 A table's `count(value, given)` returns the number of records that have the value and all that's
 given. `given` pairs parents' names with categories, in any order, and a parent that's left out may
 have any category. What was never seen counts 0. Naming every parent finds one cell by bisection,

@@ -238,3 +238,14 @@ test "a lower penalty, fewer categories or more records bring out such a link" {
   report = learn_with_report(records, settings)
   expect report.network.links() == [link("city", "country")] and verdicts(report) == ["either way"]
 }
+
+test "fields that are blank together are linked, unless those records are left out" {
+  var records = records_of("ab", [("00", 250), ("01", 250), ("10", 250), ("11", 250)])
+  expect learn_with_report(records, Settings { max_parents: 3 }).network.links() == []
+
+  blank = each("", "unknown")
+  for _ in 0..3 { records.add([blank, blank]) }
+  report = learn_with_report(records, Settings { max_parents: 3 })
+  expect report.network.links() == [link("a", "b")]
+  expect report.pairs[0].apart is :loss(amount) and amount.to_fixed(3) == "6.610"
+}
