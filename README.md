@@ -107,11 +107,32 @@ one in `preferred`. The link then points your way, the count tables follow it, a
   pair loses its link, if that costs nothing and leaves fewer links against your preferences.
 - Preferences can clash. Above, either rain -> lawn or shoes -> lawn can be had, but the two
   together score worse. You then get a network with as few unsettled links against your preferences
-  as possible, and the order of the columns breaks a tie. The order of the list plays no part. To
-  see which gave way, look for their reverses in `unsettled`.
+  as possible, and the order of the columns breaks a tie. The order of the list plays no part.
 - An unknown name fails with `:unknown_field(name)`, and preferring both directions between two
   fields with `:preferred_both_ways(link)`.
 - A report has the same network. Its costs and verdicts are as they'd be with no preferences.
+
+To find every preference that wasn't followed, ask the network whether it has each link. One that it
+lacks may have lost a clash, or be for a pair that's settled the other way or has no link.
+
+```stet
+import local/depends { Link, Records, Settings, learn }
+
+fn main() {
+  var records = Records.new(["a", "b", "c"])
+  for _ in 0..20 {
+    records.add(["0", "0", "0"])
+    records.add(["1", "1", "1"])
+  }
+
+  preferred: List<Link> = [Link { from: "b", to: "a" }, Link { from: "c", to: "a" }]
+  network = learn(records, Settings { max_parents: 2, preferred })
+  Console.print("{network.links()}")  // [b -> a, b -> c]
+
+  not_followed = preferred.filter(link => not network.has_link(link.from, link.to))
+  Console.print("{not_followed}")  // [c -> a]
+}
+```
 
 Preferences cost next to no time unless a link has to be turned. Then there's one more pass over the
 best networks, however many preferences you list. With 10,000 records and three parents each, that

@@ -101,6 +101,14 @@ test "of two preferences that would score worse together, one gives way" {
   expect network == learn(garden(20), preferring([]))
 }
 
+test "a preference that gives way may leave its pair with no link" {
+  preferred: List<Link> = [link("b", "a"), link("c", "a")]
+  network = learn(records_of("abc", [("000", 20), ("111", 20)]), preferring(preferred))
+  expect network.links() == [link("b", "a"), link("b", "c")]
+  expect network.unsettled == network.links()
+  expect preferred.filter(one => not network.has_link(one.from, one.to)) == [link("c", "a")]
+}
+
 // Each field agrees with the one before it three times in four.
 fn chain_of_four() -> Records {
   rows = List.filled_by(16, bits => bits.to_radix(2, 4))
