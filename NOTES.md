@@ -1,16 +1,7 @@
 # Notes
 
 ## Open questions about the spec
-1. What should happen when preferences clash with each other? The ticket says that every unsettled
-   link points the preferred way, but they can't always all do so at once. In the garden,
-   rain -> lawn and shoes -> lawn are each possible, and together they score worse. Rules 1 to 5
-   outrank the ticket there, so the network goes against as few preferences as it can, and the call
-   succeeds. The other choices were to fail, or to let the earlier preference win.
-2. May following a preference add or drop other links? If any of three fields follows from the other
-   two, reversing one link moves the other to a pair that had none. I read "does nothing to a
-   settled link, or to a pair with no link" as being about the preference's own pair. So the
-   preference is followed, and other pairs gain or lose a link only if there's no other way. A pair
-   with a preference may lose its link too, where that's as good and avoids a clash.
+None.
 
 ## Rules that must always hold
 1. No field depends on itself, directly or through others.
@@ -28,9 +19,11 @@
    again.
 10. A choice is ruled out just when no network could follow it together with my instructions.
 11. Asking for the report never changes the network that I get.
-12. A preference never reverses a link that the data or my other instructions settle.
+12. Following a preference may add or drop other links at the same score, even a settled one, but it
+    never reverses a link that the data or my other instructions settle.
 13. Preferences only choose among the networks that keep rules 1 to 5. Of those, none has fewer
-    unsettled links that point against my preferences than the one I get.
+    unsettled links that point against my preferences than the one I get. So when preferences clash,
+    the call succeeds and goes against as few as it can. The order of the list plays no part.
 14. With no preferences, or none that one of its unsettled links points against, I get the network
     that the order of the fields picks.
 15. Preferences never change a report's costs or verdicts.
@@ -48,8 +41,7 @@
 - Equal likelihoods tie exactly. Logarithms of primes and the penalty are rounded to about 14 decimal
   places, so scores that differ by less than about 1e-13 for each record may be ranked either way.
 - Of several best networks, the order of the fields picks the usual one, and earlier fields tend to
-  be the parents. The order of the records makes no difference, and nor does that of the
-  preferences.
+  be the parents. The order of the records makes no difference.
 - Of the networks that keep rule 13, the one returned has the most of the usual one's unsettled
   links pointing the preferred way. Next it has the fewest new links and lost settled ones, and next
   it keeps the most of the usual links as they were. The order of the fields decides the rest.

@@ -99,12 +99,13 @@ out of memory ends the program.
 Where the data can't settle a link, the order of your columns picks its direction, unless you list
 one in `preferred`. The link then points your way, the count tables follow it, and it's still in
 `unsettled`. Preferences only choose among the best networks, so they never cost any score.
-- A preference does nothing to a settled link, or to a pair with no link. It's harmless to prefer a
+- A preference does nothing if its own pair is settled or has no link. It's harmless to prefer a
   link that's forbidden, the reverse of a required one, a link from a field to itself, or one twice.
 - Other unsettled links turn only if they have to. Above, preferring shoes -> lawn gives
   lawn -> rain too. Now and then, a link can only be turned by adding or dropping others, as when
-  any of three fields follows from the other two. That's done too, if there's no other way. And a
-  pair loses its link, if that costs nothing and leaves fewer links against your preferences.
+  any of three fields follows from the other two. That's done too, if there's no other way. Even a
+  settled link may be dropped, though it's never reversed. And a pair loses its link, if that costs
+  nothing and leaves fewer links against your preferences.
 - Preferences can clash. Above, either rain -> lawn or shoes -> lawn can be had, but the two
   together score worse. You then get a network with as few unsettled links against your preferences
   as possible, and the order of the columns breaks a tie. The order of the list plays no part.

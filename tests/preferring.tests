@@ -142,6 +142,15 @@ test "a link is turned even if another has to move for it" {
   expect network.unsettled == network.links()
 }
 
+test "a settled link is dropped if there's no other way to follow a preference" {
+  settings = Settings { max_parents: 2, forbidden: [link("c", "b")] }
+  usual = learn(parity(), settings)
+  expect usual.links() == [link("a", "c"), link("b", "c")] and usual.unsettled == [link("a", "c")]
+
+  turned = learn(parity(), Settings { ..settings, preferred: [link("c", "a")] })
+  expect turned.links() == [link("b", "a"), link("c", "a")] and turned.score == usual.score
+}
+
 test "a preference doesn't add a link, even one that an equally good network has" {
   expect learn(parity(), preferring([link("a", "b")])) == learn(parity(), preferring([]))
 }
