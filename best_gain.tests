@@ -7,10 +7,27 @@ test "the best gain is the one that a walk finds, in whatever order the sets are
   width: Width,
 ) {
   candidates = listed.map(((bits, gain)) => Candidate { parents: FieldSet { bits }, gain })
-  var gains = BestGains.new(candidates, width)
+  var gains = BestGains.new(candidates, NoNotes {}, width)
   for bits in asked {
     set = FieldSet { bits }
     usable = candidates.filter(one => one.parents.is_within(set))
-    expect gains.within(set) == (usable.map(one => one.gain).max() else impossible)
+    expect gains.within(set).gain == (usable.map(one => one.gain).max() else impossible)
+  }
+}
+
+type SmallGain = u8 where it < 3
+
+test "the note covers just the candidates that tie for it" (
+  listed: List<(SmallSet, SmallGain)>,
+  asked: List<SmallSet>,
+  width: Width,
+) {
+  candidates = listed.map(((bits, gain)) => Candidate { parents: FieldSet { bits }, gain })
+  var gains = BestGains.new(candidates, AnyParents {}, width)
+  for bits in asked {
+    set = FieldSet { bits }
+    best = gains.within(set)
+    tied = candidates.filter(one => one.parents.is_within(set) and one.gain == best.gain)
+    expect best.note == FieldSet.matching(6, field => tied.any(one => one.parents.has(field)))
   }
 }

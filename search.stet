@@ -6,7 +6,7 @@
 
 part proofs/retracing, proofs/totals
 
-import ./best_gain { BestGains, impossible }
+import ./best_gain { BestGains, NoNotes, impossible }
 import ./candidates { Candidate, is_ranked }
 import ./field_set { Field, FieldSet }
 import ./score { Score }
@@ -28,7 +28,7 @@ internal fn Search.run(take candidates: List<List<Candidate>>) -> Search {
   claim result.candidates == candidates
 
   // With half the fields in them, the tables are both small and seldom filled.
-  var gains = candidates.map(own => BestGains.new(own, width: candidates.size / 2))
+  var gains = candidates.map(own => BestGains.new(own, NoNotes {}, width: candidates.size / 2))
   var totals = List.filled(1 << candidates.size, impossible)
   totals[0] = 0
   for bits in 1..totals.size {
@@ -46,7 +46,7 @@ internal fn Search.run(take candidates: List<List<Candidate>>) -> Search {
 // Works out a set's total from those of its subsets.
 inline fn best_total(
   candidates: [List<Candidate>],
-  edit gains: [BestGains],
+  edit gains: [BestGains<NoNotes>],
   totals: [Score],
   set: FieldSet,
 ) -> Score {
@@ -62,7 +62,7 @@ inline fn best_total(
     others = set.minus(last)
     before = totals[others.bits]
     if before == impossible { continue }
-    gain = gains[last].within(others)
+    gain = gains[last].within(others).gain
     if gain != impossible { best = max(best, before + gain) }
   }
 

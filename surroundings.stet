@@ -6,7 +6,7 @@
 
 part proofs/completing, proofs/surrounding
 
-import ./best_gain { BestGains, impossible }
+import ./best_gain { BestGains, NoNotes, impossible }
 import ./candidates { Candidate, is_ranked }
 import ./field_set { Field, FieldCount, FieldSet }
 import ./score { Score }
@@ -23,7 +23,7 @@ pub fn Completions.run(search: Search) -> Completions {
   claim result.search == search
 
   width = search.candidates.size
-  var best_gains = search.candidates.map(own => BestGains.new(own, width: width / 2))
+  var best_gains = search.candidates.map(own => BestGains.new(own, NoNotes {}, width: width / 2))
   var gains = List.filled(search.totals.size, impossible)
   gains[gains.size - 1] = 0
   for bits in reverse 0..gains.size - 1 {
@@ -43,7 +43,7 @@ pub fn Completions.run(search: Search) -> Completions {
 // Works out a set's completion from those of its supersets.
 inline fn best_completion(
   candidates: [List<Candidate>],
-  edit best_gains: [BestGains],
+  edit best_gains: [BestGains<NoNotes>],
   gains: [Score],
   set: FieldSet,
 ) -> Score {
@@ -58,7 +58,7 @@ inline fn best_completion(
     if set.has(next) { continue }
     after = gains[set.plus(next).bits]
     if after == impossible { continue }
-    gain = best_gains[next].within(set)
+    gain = best_gains[next].within(set).gain
     if gain != impossible { best = max(best, gain + after) }
   }
 
