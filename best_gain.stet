@@ -92,7 +92,7 @@ pub inline fn BestGains.within(edit self, set: FieldSet) -> Best<N> {
   claim @candidates == old @candidates and identical(@notes, old @notes)
   claim result.is_of(@candidates, @notes, set)
 
-  high = set.without(@low)
+  high = @high_part(set)
   if high != @high {
     @bests = tabulate(@candidates, @notes, @low, high)
     @high = high
@@ -100,6 +100,12 @@ pub inline fn BestGains.within(edit self, set: FieldSet) -> Best<N> {
 
   @bests[set.among(@low).bits]
 }
+
+// One filling of the table serves all the sets that have the same high part.
+pub fn BestGains.high_part(self, set: FieldSet) -> FieldSet { set.without(@low) }
+
+// Filling it looks at each candidate, and then joins half of the entries for each low field.
+pub fn BestGains.steps_to_fill(self) -> Int { @candidates.size + @bests.size / 2 * @low.size() }
 
 // Returns the best for each subset of the `low` fields, when the `high` ones may be used too.
 fn tabulate<N: Notes>(

@@ -6,11 +6,12 @@
 
 part proofs/retracing, proofs/totals
 
-import ./best_gain { BestGains, NoNotes, impossible }
+import ./best_gain { AnyParents, BestGains, NoNotes, Notes, impossible }
 import ./candidates { Candidate, is_ranked }
 import ./field_set { Field, FieldSet }
 import ./score { Score }
 import ./likelihood { Family }
+import ./ties { Ties, with_gain }
 
 pub type Search {
   // Each field's candidates, best first.
@@ -117,24 +118,34 @@ pub fn Search.possible_parents(self) -> List<FieldSet> {
     every parent in 0..field_set.capacity { parents.has(parent) == @has_best_with(parent, child) }
   }
 
-  var possible = List.filled(@candidates.size, FieldSet {})
+  width = @candidates.size
+  var tied = @candidates.map(own => Ties.new(own, AnyParents {}, width: width / 2))
+  var possible = List.filled(width, FieldSet {})
   var is_reached = List.filled(@totals.size, false)
   is_reached[@all_fields().bits] = true
   proof retracing_starts(self)
   for bits in reverse 0..@totals.size {
-    invariant @is_retraced(possible, is_reached, bits)
+    invariant @is_retraced(possible, is_reached, bits) and @are_ties(tied)
 
     if not is_reached[bits] { continue }
     set = FieldSet { bits: u32(bits) }
-    endings = @best_endings(set)
-    for at, family in endings {
-      invariant @is_retraced(possible, is_reached, bits + 1) and is_reached[bits]
-      invariant every done in endings[..at] { is_noted(done, set, possible, is_reached) }
+    for child in 0..width {
+      invariant @is_retraced(possible, is_reached, bits + 1)
+        and is_reached[bits]
+        and @are_ties(tied)
+      invariant every family: Family {
+        if family.child < child and @is_ending(set, family) {
+          is_noted(family, set, possible, is_reached)
+        }
+      }
 
+      parents = @note_endings(set, child, edit tied[child]) else continue
       spec (was_possible, was_reached) = (possible, is_reached)
-      possible[family.child].bits |= family.parents.bits
-      is_reached[set.minus(family.child).bits] = true
-      proof ending_is_noted(self, set, family, was_possible, was_reached, possible, is_reached)
+      possible[child].bits |= parents.bits
+      is_reached[set.minus(child).bits] = true
+      proof endings_are_noted(
+        self, set, child, parents, was_possible, was_reached, possible, is_reached,
+      )
     }
   }
 
@@ -142,7 +153,31 @@ pub fn Search.possible_parents(self) -> List<FieldSet> {
   possible
 }
 
-// Returns every family that can come last in a best network on this set.
+// Joins the notes of the child's families that can come last in a best network on this set, if it
+// has any. `tied` is the child's.
+internal inline fn Search.note_endings<N: Notes>(
+  self,
+  set: FieldSet,
+  child: Field,
+  edit tied: Ties<N>,
+) -> N.Note? {
+  spec notes = (old tied).table.notes
+
+  proved require child < @candidates.size and set.bits < @totals.size
+  proved require tied.table.candidates == @candidates[child]
+  claim tied.is_for(@candidates[child], notes)
+  claim @are_endings(result, set, child, notes)
+
+  if not set.has(child) { return none }
+  others = set.minus(child)
+  before = @totals[others.bits]
+  if before == impossible { return none }
+  proof unfold is_right_for(set, @candidates, @totals)
+  tied.within(others, gain: @totals[set.bits] - before)
+}
+
+// Returns every family that can come last in a best network on this set. There can be thousands, so
+// a pass over many sets should use `note_endings`.
 internal fn Search.best_endings(self, set: FieldSet) -> List<Family> {
   claim every family in result {
     is_candidate(family, @candidates)
@@ -177,16 +212,6 @@ internal fn Search.best_endings(self, set: FieldSet) -> List<Family> {
   }
 
   endings
-}
-
-// Returns the candidates that gain just this much. They're ranked, so these are side by side.
-fn with_gain(own: [Candidate], gain: Score) -> [Candidate] {
-  proved require is_ranked(own)
-  claim every one in result { one.gain == gain and own.has(one) }
-  claim every one in own { one.gain != gain or result.has(one) }
-
-  rest = own[own.partition_point(one => one.gain > gain)..]
-  rest[..rest.partition_point(one => one.gain == gain)]
 }
 
 // Returns the best total gain of a network on all the fields.
@@ -232,6 +257,24 @@ pub spec fn Search.is_ending(self, set: FieldSet, family: Family) -> Bool {
       candidate.parents == family.parents
         and @total(set.minus(family.child)) + candidate.gain == @total(set)
     }
+}
+
+// There's a note just if the child can come last in a best network on this set. It has just the
+// marks of the parents that the child can then have.
+pub spec fn Search.are_endings<N: Notes>(
+  self,
+  joined: N.Note?,
+  set: FieldSet,
+  child: Field,
+  notes: N,
+) -> Bool {
+  note = joined
+    else return every parents: FieldSet { not @is_ending(set, Family { child, parents }) }
+  (any parents: FieldSet { @is_ending(set, Family { child, parents }) }) and every mark: Int {
+    N.has_mark(note, mark) == any parents: FieldSet {
+      @is_ending(set, Family { child, parents }) and notes.gives_mark(parents, mark)
+    }
+  }
 }
 
 // Adding these families in order turns a best network on one set into a best one on the other.

@@ -25,6 +25,11 @@ spec fn Search.is_retraced(self, possible: [FieldSet], is_reached: [Bool], bits:
     }
 }
 
+spec fn Search.are_ties(self, tied: [Ties<AnyParents>]) -> Bool {
+  tied.size == @candidates.size
+    and every field, own in tied { own.table.candidates == @candidates[field] }
+}
+
 // A best network on this set can be completed to a best one on all the fields.
 spec fn Search.is_on_the_way(self, set: FieldSet) -> Bool {
   opaque
@@ -159,33 +164,54 @@ proof fn way_grows(search: Search, set: FieldSet, ending: Family) {
   }
 }
 
-proof fn ending_is_noted(
+proof fn endings_are_noted(
   search: Search,
   set: FieldSet,
-  ending: Family,
+  child: Field,
+  joined: FieldSet,
   was_possible: [FieldSet],
   was_reached: [Bool],
   possible: [FieldSet],
   is_reached: [Bool],
 ) {
   require search.is_retraced(was_possible, was_reached, set.bits + 1)
-  require was_reached.get(set.bits) == true, search.is_ending(set, ending)
-  require set.minus(ending.child).bits < was_reached.size
-  require is_reached == was_reached.with_item_at(set.minus(ending.child).bits, true)
-  require possible == was_possible.with_item_at(ending.child, FieldSet {
-    bits: was_possible[ending.child].bits | ending.parents.bits,
-  })
+  require was_reached.get(set.bits) == true, search.are_endings(joined, set, child, AnyParents {})
+  require child < was_possible.size, set.minus(child).bits < was_reached.size
+  require is_reached == was_reached.with_item_at(set.minus(child).bits, true)
+  require possible
+    == was_possible.with_item_at(child, FieldSet { bits: was_possible[child].bits | joined.bits })
 
   claim search.is_retraced(possible, is_reached, set.bits + 1)
-  claim is_noted(ending, set, possible, is_reached)
   claim every family: Family {
-    if is_noted(family, set, was_possible, was_reached) {
+    if is_noted(family, set, was_possible, was_reached)
+        or (family.child == child and search.is_ending(set, family)) {
       is_noted(family, set, possible, is_reached)
     }
   }
 
-  ending_is_in_a_best(search, set, ending)
-  prove set.minus(ending.child).bits < set.bits
+  prove every parents: FieldSet {
+    if search.is_ending(set, Family { child, parents }) {
+      search.is_on_the_way(set.minus(child)) and every parent in 0..field_set.capacity {
+        if parents.has(parent) { search.has_best_with(parent, child) }
+      }
+    }
+  } by {
+    ending_is_in_a_best(search, set, Family { child, parents })
+  }
+
+  prove every parent in 0..field_set.capacity {
+    if AnyParents.has_mark(joined, parent) { search.has_best_with(parent, child) }
+  }
+
+  prove every parents: FieldSet {
+    if search.is_ending(set, Family { child, parents }) {
+      every parent in 0..field_set.capacity {
+        if parents.has(parent) { AnyParents.has_mark(joined, parent) }
+      }
+    }
+  }
+
+  prove set.minus(child).bits < set.bits
 }
 
 proof fn retracing_finds_all(search: Search, possible: [FieldSet], is_reached: [Bool]) {

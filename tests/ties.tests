@@ -69,7 +69,8 @@ fn check_tied_table(
 
   unsettled = learn_within(usual * 5, records, settings)
   settings.preferred = unsettled.map(one => link(one.to, one.from))
-  _ = learn_within(usual * 10, records, settings)
+  turned = learn_within(usual * 10, records, settings)
+  expect unsettled.is_empty() or turned != unsettled
 }
 
 test "ties make for at most five times the work, or ten times with preferences" {
