@@ -187,11 +187,11 @@ fn Study.run(records: Records, settings: Settings) -> Study fails Problem {
 
   columns = records.columns()
   search = Search.run(candidates.for_each_field(columns, rules, price))
-  possible_parents = search.possible_parents()
+  ways = search.retrace()
   preferred = settings.preferred_parents(records.fields)
-  families = preferences.closest_network(search, possible_parents, preferred)
+  families = preferences.closest_network(search, ways, preferred)
   proof way_is_arranged(search, families, search.all_fields())
-  study = Study { rules, price, columns, search, possible_parents, families }
+  study = Study { rules, price, columns, search, possible_parents: ways.possible_parents, families }
   proof choice_is_closest(study, question, preferred)
   study
 }

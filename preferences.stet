@@ -6,9 +6,11 @@
 
 part proofs/regretting
 
+import ./best_gain { Notes }
 import ./field_set { Field, FieldSet }
 import ./likelihood { Family }
-import ./search { Search, step_goes_before, way_is_short }
+import ./search { Search, Ways, step_goes_before, way_is_short }
+import ./ties { Ties }
 
 // Counts what's unwelcome about some families. Each count outweighs all the later ones.
 data Regret {
@@ -54,23 +56,32 @@ fn Wish.regret(self, parents: FieldSet) -> Regret {
   }
 }
 
-// Returns a best network, with each field after its parents. For each field, `possible` has its
-// parents in any best network, and `preferred` those that the user would like it to have.
-internal fn closest_network(
-  search: Search,
-  possible: [FieldSet],
-  preferred: [FieldSet],
-) -> List<Family> {
-  proved require possible.size == preferred.size == search.candidates.size
+// Of the sets of parents that tie, only the least regret matters.
+Wish is Notes {
+  Note = Regret
+  fn of(self, parents: FieldSet) -> Regret { @regret(parents) }
+  fn join(a: Regret, b: Regret) -> Regret { min(a, b) }
+
+  // A mark is a number of opposed links that can be kept to.
+  spec fn has_mark(note: Regret, mark: Int) -> Bool { note.opposed <= mark }
+  spec fn gives_mark(self, parents: FieldSet, mark: Int) -> Bool { @opposed_among(parents) <= mark }
+}
+
+// Returns a best network, with each field after its parents. For each field, `preferred` has the
+// parents that the user would like it to have.
+internal fn closest_network(search: Search, ways: Ways, preferred: [FieldSet]) -> List<Family> {
+  proved require ways.possible_parents.size == preferred.size == search.candidates.size
   claim search.is_best(result)
   claim every rival: List<Family> {
     if search.is_best(rival) {
-      opposed_count(result, possible, preferred) <= opposed_count(rival, possible, preferred)
+      opposed_count(result, ways.possible_parents, preferred)
+        <= opposed_count(rival, ways.possible_parents, preferred)
     }
   }
 
   claim if preferred.all(own => own == FieldSet {}) { result == search.best_network() }
 
+  possible = ways.possible_parents
   usual = search.best_network()
   parents = usual.sorted_by(family => family.child).map(family => family.parents)
   wishes = List.filled_by(possible.size, field => wish(field, parents, possible, preferred))
@@ -93,8 +104,7 @@ internal fn closest_network(
     return usual
   }
 
-  var regrets = Regrets { search, wishes, known: List.filled(search.totals.size, none) }
-  regrets.closest()
+  Regrets.run(search, ways.is_reached, wishes).closest()
 }
 
 fn wish(field: Field, usual: [FieldSet], possible: [FieldSet], preferred: [FieldSet]) -> Wish {
@@ -121,25 +131,83 @@ fn children(field: Field, parents: [FieldSet]) -> FieldSet {
 type Regrets {
   search: read Search,
   wishes: [Wish],
-  // For each set of fields that's been asked about, the least regret of a best network on it.
+  // For each set of fields that's reached, the least regret of a best network on it.
   known: List<Regret?>,
 }
-  claim every set: FieldSet {
-    if set.bits < @known.size and @known[set.bits] is some(regret) {
-      is_floor(regret.opposed, set, @search, @wishes)
-    }
+  claim are_floors(@known, @search, @wishes)
+
+fn Regrets.run(search: Search, is_reached: [Bool], wishes: [Wish]) -> Regrets {
+  proved require wishes.size == search.candidates.size
+  claim result.search == search and result.wishes == wishes
+
+  width = wishes.size
+  var tied = List.filled_by(width, child => {
+    Ties.new(search.candidates[child], wishes[child], width: width / 2)
+  })
+
+  var known = List<Regret?>.filled(search.totals.size, none)
+  known[0] = Regret {}
+  proof nothing_has_no_regret(search, wishes)
+  for bits in 1..known.size {
+    // A set's subsets have lower indexes, so their regrets are known by now.
+    invariant known.size == search.totals.size
+    invariant are_floors(known, search, wishes) and are_ties(tied, search, wishes)
+
+    if not is_reached[bits] { continue }
+    known[bits] = least_regret(search, wishes, edit tied, known, FieldSet { bits: u32(bits) })
   }
 
-// Returns a best network with the least regret. Ties go as they do in `best_network`.
-fn Regrets.closest(edit self) -> List<Family> {
-  spec all = field_set.first((old @search).candidates.size)
+  Regrets { search, wishes, known }
+}
 
-  claim @search == old @search and @wishes == old @wishes
+// Works out a set's least regret from those of its subsets.
+inline fn least_regret(
+  search: Search,
+  wishes: [Wish],
+  edit tied: [Ties<Wish>],
+  known: [Regret?],
+  set: FieldSet,
+) -> Regret {
+  proved require 0 < set.bits < search.totals.size
+  proved require are_floors(known, search, wishes) and are_ties(tied, search, wishes)
+  claim are_ties(tied, search, wishes)
+  claim is_floor(result.opposed, set, search, wishes)
+
+  var least: Regret? = none
+  for child in 0..wishes.size {
+    invariant are_ties(tied, search, wishes)
+    invariant every ending: Family {
+      if ending.child < child and search.is_ending(set, ending) {
+        least is some(lowest) and is_floor_with(lowest.opposed, ending, set, search, wishes)
+      }
+    }
+
+    last = search.note_endings(set, child, edit tied[child]) else continue
+    before = regret_of(set.minus(child), known)
+    regret = before.plus(last)
+    proof child_gives_floor(before, last, regret, set, child, search, wishes)
+    least = min(regret, least else regret)
+    proof floors_may_fall(set, search, wishes)
+  }
+
+  lowest = least else panic("a best network on a set has an ending")
+  proof endings_give_floor(lowest.opposed, set, search, wishes)
+  lowest
+}
+
+fn regret_of(set: FieldSet, known: [Regret?]) -> Regret {
+  known[set.bits] else panic("a set that a best network starts with is reached")
+}
+
+// Returns a best network with the least regret. Ties go as they do in `best_network`.
+fn Regrets.closest(self) -> List<Family> {
+  spec all = field_set.first(@search.candidates.size)
+
   claim @search.is_best(result) and is_floor(opposed_in(result, @wishes), all, @search, @wishes)
 
   // This is built from the end. `so_far` is its regret, and `left` has the fields that come before.
   var families = List<Family>(), so_far = Regret {}, left = @search.all_fields()
-  least = @least(left)
+  least = regret_of(left, @known)
   while left != FieldSet {} {
     // These families complete a best network on the fields that are left to a best one on all.
     invariant @search.leads(left, families, all)
@@ -157,56 +225,16 @@ fn Regrets.closest(edit self) -> List<Family> {
 }
 
 // Returns a family that can end the set in a network with this total, given the regret of the rest.
-fn Regrets.ending_for(edit self, total: Regret, set: FieldSet, rest: Regret) -> Family {
-  claim @search == old @search and @wishes == old @wishes
+fn Regrets.ending_for(self, total: Regret, set: FieldSet, rest: Regret) -> Family {
   claim @search.is_ending(set, result)
   claim opposed_parents(result, @wishes) + rest.opposed <= total.opposed
 
   for ending in reverse @search.best_endings(set) {
-    if @least_with(ending, set).plus(rest) == total { return ending }
+    before = regret_of(set.minus(ending.child), @known)
+    if before.plus(@of_family(ending)).plus(rest) == total { return ending }
   }
 
   panic("the least regret is that of some ending")
-}
-
-// Returns the least regret of a best network on the set.
-fn Regrets.least(edit self, set: FieldSet) -> Regret {
-  claim @search == old @search and @wishes == old @wishes
-  claim is_floor(result.opposed, set, @search, @wishes)
-  decreases 2 * set.bits
-
-  if set == FieldSet {} { return Regret {} }
-  if @known[set.bits] is some(regret) { return regret }
-
-  // Going in reverse meets the sets in the order of the tables, which is easier on the cache.
-  var least: Regret? = none
-  endings = @search.best_endings(set)
-  for at, ending in reverse endings {
-    invariant every done in endings[at..] {
-      least is some(lowest) and is_floor_with(lowest.opposed, done, set, @search, @wishes)
-    }
-
-    regret = @least_with(ending, set)
-    least = min(regret, least else regret)
-    proof floors_may_fall(set, @search, @wishes)
-  }
-
-  lowest = least else panic("a best network on a set has an ending")
-  proof endings_give_floor(lowest.opposed, set, @search, @wishes)
-  @known[set.bits] = lowest
-  lowest
-}
-
-// Returns the least regret of a best network on the set that ends with this family.
-fn Regrets.least_with(edit self, ending: Family, set: FieldSet) -> Regret {
-  require set.has(ending.child)
-  claim @search == old @search and @wishes == old @wishes
-  claim result.opposed >= opposed_parents(ending, @wishes)
-  claim is_floor_with(result.opposed, ending, set, @search, @wishes)
-  decreases 2 * set.bits - 1
-
-  // allow(deep-input): each call has one field fewer, and there are at most 32.
-  @least(set.minus(ending.child)).plus(@of_family(ending))
 }
 
 fn Regrets.of_family(self, family: Family) -> Regret {

@@ -16,6 +16,6 @@ test "an unsettled link is reversed sooner than a settled one is lost" {
   ])
 
   expect search.best_network() == [family(1, 0), family(0, 0b010), family(2, 0b011)]
-  expect closest_network(search, search.possible_parents(), [set(0), set(0b100), set(0)])
+  expect closest_network(search, search.retrace(), [set(0), set(0b100), set(0)])
     == [family(2, 0), family(1, 0b100), family(0, 0b110)]
 }

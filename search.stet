@@ -110,11 +110,18 @@ pub fn Search.best_network(self) -> List<Family> {
   families
 }
 
-// Returns, for each field, every field that's its parent in at least one of the best networks. It
-// retraces all the ways to the best total, where `best_network` follows one.
-pub fn Search.possible_parents(self) -> List<FieldSet> {
-  claim result.size == @candidates.size
-  claim every child, parents in result {
+// What the ways to the best total pass through.
+pub data Ways {
+  // For each field, every field that's its parent in at least one of the best networks.
+  possible_parents: List<FieldSet>,
+  // For each set of fields, whether it comes first in one of them.
+  is_reached: List<Bool>,
+}
+
+// Retraces all the ways to the best total, where `best_network` follows one.
+pub fn Search.retrace(self) -> Ways {
+  claim result.possible_parents.size == @candidates.size
+  claim every child, parents in result.possible_parents {
     every parent in 0..field_set.capacity { parents.has(parent) == @has_best_with(parent, child) }
   }
 
@@ -150,7 +157,7 @@ pub fn Search.possible_parents(self) -> List<FieldSet> {
   }
 
   proof retracing_finds_all(self, possible, is_reached)
-  possible
+  Ways { possible_parents: possible, is_reached }
 }
 
 // Joins the notes of the child's families that can come last in a best network on this set, if it

@@ -21,8 +21,28 @@ spec fn opposed_parents(family: Family, wishes: [Wish]) -> Int {
   claim result >= 0
 
   own = wishes.get(family.child) else return 0
-  range_list(0, field_set.capacity)
-    .count(parent => has_bit32(family.parents.bits & own.opposed.bits, parent))
+  own.opposed_among(family.parents)
+}
+
+spec fn Wish.opposed_among(self, parents: FieldSet) -> Int {
+  range_list(0, field_set.capacity).count(parent => has_bit32(parents.bits & @opposed.bits, parent))
+}
+
+spec fn are_floors(known: [Regret?], search: Search, wishes: [Wish]) -> Bool {
+  every set: FieldSet {
+    if set.bits < known.size and known[set.bits] is some(regret) {
+      is_floor(regret.opposed, set, search, wishes)
+    }
+  }
+}
+
+spec fn are_ties(tied: [Ties<Wish>], search: Search, wishes: [Wish]) -> Bool {
+  tied.size == wishes.size == search.candidates.size
+    and every field, own in tied { own.is_for(search.candidates[field], wishes[field]) }
+}
+
+proof fn nothing_has_no_regret(search: Search, wishes: [Wish]) {
+  claim is_floor(0, FieldSet {}, search, wishes)
 }
 
 // No best network on the set that ends with this family has fewer opposed links than this.
@@ -34,6 +54,31 @@ spec fn is_floor_with(
   wishes: [Wish],
 ) -> Bool {
   is_floor(count - opposed_parents(ending, wishes), set.minus(ending.child), search, wishes)
+}
+
+proof fn child_gives_floor(
+  before: Regret,
+  last: Regret,
+  total: Regret,
+  set: FieldSet,
+  child: Field,
+  search: Search,
+  wishes: [Wish],
+) {
+  require child < wishes.size, search.are_endings(last, set, child, wishes[child])
+  require is_floor(before.opposed, set.minus(child), search, wishes)
+  require total.opposed == before.opposed + last.opposed
+  claim every ending: Family {
+    if ending.child == child and search.is_ending(set, ending) {
+      is_floor_with(total.opposed, ending, set, search, wishes)
+    }
+  }
+
+  prove every parents: FieldSet {
+    if search.is_ending(set, Family { child, parents }) {
+      Wish.has_mark(last, wishes[child].opposed_among(parents))
+    }
+  }
 }
 
 proof fn floors_may_fall(set: FieldSet, search: Search, wishes: [Wish]) {
