@@ -118,10 +118,7 @@ fn tabulate<N: Notes>(
 
   nothing = Best<N> { gain: impossible, note: notes.of(FieldSet {}) }
   var bests = List.filled(Int(low.bits) + 1, nothing)
-  for at, candidate in candidates {
-    invariant bests.size == Int(low.bits) + 1 and are_attained(bests, candidates, notes, low, high)
-    invariant are_placed(bests, candidates[..at], notes, low, high)
-
+  for candidate in candidates {
     if candidate.parents.without(low).is_within(high) {
       slot = candidate.parents.among(low).bits
       bests[slot] =
@@ -133,7 +130,6 @@ fn tabulate<N: Notes>(
 
   // Each gain is at its own set so far. These passes hand it on to the sets that hold that one.
   for field in 0..field_set.capacity {
-    invariant bests.size == Int(low.bits) + 1 and are_attained(bests, candidates, notes, low, high)
     invariant every set: FieldSet { has_spread(bests, candidates, notes, low, high, set, field) }
 
     if not low.has(field) { continue }

@@ -147,11 +147,9 @@ fn Regrets.run(search: Search, is_reached: [Bool], wishes: [Wish]) -> Regrets {
 
   var known = List<Regret?>.filled(search.totals.size, none)
   known[0] = Regret {}
-  proof nothing_has_no_regret(search, wishes)
   for bits in 1..known.size {
     // A set's subsets have lower indexes, so their regrets are known by now.
-    invariant known.size == search.totals.size
-    invariant are_floors(known, search, wishes) and are_ties(tied, search, wishes)
+    invariant known.size == search.totals.size and are_floors(known, search, wishes)
 
     if not is_reached[bits] { continue }
     known[bits] = least_regret(search, wishes, edit tied, known, FieldSet { bits: u32(bits) })
@@ -175,7 +173,6 @@ inline fn least_regret(
 
   var least: Regret? = none
   for child in 0..wishes.size {
-    invariant are_ties(tied, search, wishes)
     invariant every ending: Family {
       if ending.child < child and search.is_ending(set, ending) {
         least is some(lowest) and is_floor_with(lowest.opposed, ending, set, search, wishes)

@@ -56,9 +56,7 @@ inline fn walk<N: Notes>(tied: [Candidate], notes: N, set: FieldSet) -> N.Note? 
   claim is_joined(result, tied, notes, set)
 
   var joined: N.Note? = none
-  for at, one in tied {
-    invariant is_joined(joined, tied[..at], notes, set)
-
+  for one in tied {
     if one.parents.is_within(set) {
       note = notes.of(one.parents)
       joined = N.join(note, joined else note)

@@ -41,10 +41,6 @@ spec fn are_ties(tied: [Ties<Wish>], search: Search, wishes: [Wish]) -> Bool {
     and every field, own in tied { own.is_for(search.candidates[field], wishes[field]) }
 }
 
-proof fn nothing_has_no_regret(search: Search, wishes: [Wish]) {
-  claim is_floor(0, FieldSet {}, search, wishes)
-}
-
 // No best network on the set that ends with this family has fewer opposed links than this.
 spec fn is_floor_with(
   count: Int,

@@ -199,18 +199,6 @@ proof fn endings_are_noted(
     ending_is_in_a_best(search, set, Family { child, parents })
   }
 
-  prove every parent in 0..field_set.capacity {
-    if AnyParents.has_mark(joined, parent) { search.has_best_with(parent, child) }
-  }
-
-  prove every parents: FieldSet {
-    if search.is_ending(set, Family { child, parents }) {
-      every parent in 0..field_set.capacity {
-        if parents.has(parent) { AnyParents.has_mark(joined, parent) }
-      }
-    }
-  }
-
   prove set.minus(child).bits < set.bits
 }
 
