@@ -72,9 +72,9 @@ much it won.
 
 **Empty text is a category like any other, so fields that go missing together look dependent.** Just
 three records in which both are blank can link two unrelated fields of 1,000 records. Writing
-"unknown" in the gaps changes nothing. Unless being missing is what you're studying, leave incomplete
-records out or fill in their real values, and leave out a field that's often blank. To see whether a
-link rests on blanks, learn with and without those records.
+"unknown" in the gaps changes nothing. Unless being missing is what you're studying, leave
+incomplete records out or fill in their real values, and leave out a field that's often blank. To
+see whether a link rests on blanks, learn with and without those records.
 
 A table's `count(value, given)` returns the number of records that have the value and all that's
 given. `given` pairs parents' names with categories, in any order, and a parent that's left out may
@@ -87,13 +87,17 @@ and naming fewer reads all the cells. It fails with a `CountError`:
 A table is read-only, and a program that edits or builds one doesn't compile. To show its cells in
 another order, sort a copy of them, as in `counts.cells.sorted_by(cell => cell.count)`.
 
-With up to three parents each, a dozen fields take about 0.04 s for 10,000 records, and 1 s for a
-million (11 s with no limit on parents). Each further field about doubles the search's time and
-memory: with 10,000 records, 24 fields take 5 to 17 s and 280 MB, or up to 25 s with five parents
-each. On a wide table, a high limit costs far more, since so many parent sets have to be scored.
-With no limit, 24 fields take 2.5 minutes and 2.7 GB, and with no penalty either, 20 fields take a
-minute. 32 fields need over 70 GB. `max_fields` only limits the width, and not the work, and running
-out of memory ends the program.
+With up to three parents each, a dozen fields take up to 0.04 s for 10,000 records, and 2 s for a
+million (12 s with no limit on parents). Each further field about doubles the search's time and
+memory: with 10,000 records, 24 fields take 5 to 17 s and 280 MB, or up to about 25 s and 350 MB
+with five parents each. That includes tables in which many sets of parents tie, such as evenly
+filled indicator columns, a balanced experiment, or a few records with no penalty. Those take up to
+three times as long as a like table of random records.
+
+On a wide table, a high limit costs far more, since so many parent sets have to be scored. With no
+limit, 24 fields take up to about 4.5 minutes and 2.7 GB, and with no penalty either, 20 fields take
+a minute. 32 fields need over 70 GB. `max_fields` only limits the width, and not the work, and
+running out of memory ends the program.
 
 ## Preferred directions
 Where the data can't settle a link, the order of your columns picks its direction, unless you list
@@ -138,9 +142,9 @@ fn main() {
 Preferences cost next to no time unless a link has to be turned. Then there's one more pass over the
 best networks, however many preferences you list. With 10,000 records and three parents each, that
 took up to 0.03 s on 13 fields. On 24 it added a tenth to the time for a chain, half for a table
-whose fields all depend on one or are mostly unrelated, and 150% in the worst case found, when all
-were copies of one. It also takes up to 170 MB more. Like the search, that doubles with each further
-field.
+whose fields all depend on one or are mostly unrelated, and 90% to 130% for one with many ties, as
+when all are copies of one. It also takes up to 170 MB more. Like the search, that doubles with each
+further field.
 
 ## How far to trust each link
 `learn_with_report` takes what `learn` takes, and fails just as it does. It returns a `Report` with
@@ -215,11 +219,11 @@ country, yet with BIC the two are firmly apart. If you have such fields:
 `verdict` fails with `InvalidMargin` if the margin is negative or not a number. `report.pair` fails
 with a `PairError`, which is `:unknown_field(name)`, or `:same_field(name)` for a name given twice.
 
-With three parents each, the report takes two to five times as long as learning alone: a few seconds
-for a million records of 13 fields, and about 1 s for 10,000 of 20. With 10,000 records, 24 fields
-take 13 to 29 s and 810 MB, or up to 41 s and 860 MB with five parents each. With no limit on
-parents, they took 11 minutes and 2.7 GB. On a wider table, allow three times the memory that
-learning needs.
+With three parents each, the report takes up to five times as long as learning alone: a few seconds
+for a million records of 13 fields, and 1 to 2 s for 10,000 of 20. With 10,000 records, 24 fields
+take 13 to 29 s and 810 MB, or up to about a minute and 870 MB with five parents each. With no limit
+on parents, they took 11 minutes and 2.7 GB. Preferences add as many seconds as they do to learning.
+On a wider table, allow three times the memory that learning needs.
 
 ## What's proved
 These hold for any number of fields. The proofs don't show that `learn` or `learn_with_report`
@@ -280,7 +284,10 @@ score, and question.stet a best network (`is_answer`).
 - Preferences leave a report's costs and verdicts as they were. They're refused just for an unknown
   name, or a pair that's listed both ways.
 - The work of learning stays within one budget on 13 fields that are noisy copies of each other or
-  of a hidden cause. Other tables can take far longer, as REVIEWS.md shows.
+  of a hidden cause.
+- On tables of 14 fields that are drawn to be full of ties, it's at most five times that of a random
+  table, or ten times with preferences. A script holds the times of learning and of reports to that
+  on 19 and 20 fields, and slow/widest_ties.stet does on 23 and 24.
 - A report that fails, and a choice that's ruled out, give the same `Problem` as `learn` would.
 - Which choices are close, the other three verdicts, and that no firm arrow is missed.
 - Which `PairError` a lookup gets, and that reversing an unsettled link costs 0.
@@ -289,8 +296,8 @@ Two models that use floats check the score, the cells, the refusals and the prov
 network. One tries every graph on up to four fields, and the other every set of parents on up to
 twelve. A script also recovers known networks from a million records of 12 fields and from 10,000
 of 24, and checks the unsettled links of a chain of 22. A second limits the time that two crowded
-tables take, and a third runs the examples above. A fourth checks that programs which edit or build a
-table are refused.
+tables take, and a third runs the examples above. A fourth checks that programs which edit or build
+a table are refused.
 
 The choice that preferences make is checked against every graph on up to four fields. A script tries
 them on 60 samples of 13 shuffled columns, and limits the time that they take on 22 crowded fields.
