@@ -1,4 +1,5 @@
-type SmallSet = u32 where it < 64
+import ./made_up { SmallGain, SmallSet, candidate }
+
 type Width = Int where 0 <= it <= 6
 
 test "the best gain is the one that a walk finds, in whatever order the sets are asked for" (
@@ -6,7 +7,7 @@ test "the best gain is the one that a walk finds, in whatever order the sets are
   asked: List<SmallSet>,
   width: Width,
 ) {
-  candidates = listed.map(((bits, gain)) => Candidate { parents: FieldSet { bits }, gain })
+  candidates = listed.map(((bits, gain)) => candidate(bits, gain))
   var gains = BestGains.new(candidates, NoNotes {}, width)
   for bits in asked {
     set = FieldSet { bits }
@@ -15,14 +16,12 @@ test "the best gain is the one that a walk finds, in whatever order the sets are
   }
 }
 
-type SmallGain = u8 where it < 3
-
 test "the note covers just the candidates that tie for it" (
   listed: List<(SmallSet, SmallGain)>,
   asked: List<SmallSet>,
   width: Width,
 ) {
-  candidates = listed.map(((bits, gain)) => Candidate { parents: FieldSet { bits }, gain })
+  candidates = listed.map(((bits, gain)) => candidate(bits, gain))
   var gains = BestGains.new(candidates, AnyParents {}, width)
   for bits in asked {
     set = FieldSet { bits }

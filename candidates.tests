@@ -1,7 +1,6 @@
+import ./made_up { candidate }
 import ./records { Records }
 import ./settings { Link, Settings }
-
-fn candidate(bits: u32, gain: Score) -> Candidate { Candidate { parents: FieldSet { bits }, gain } }
 
 test "a set is discarded if a subset beats it or ties with it" {
   all = [candidate(0, 0), candidate(1, 5), candidate(2, -1), candidate(3, 5), candidate(6, 7)]

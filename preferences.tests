@@ -1,10 +1,6 @@
-import ./candidates { Candidate }
+import ./made_up { candidate, family }
 
 fn set(bits: u32) -> FieldSet { FieldSet { bits } }
-
-fn candidate(bits: u32, gain: i128) -> Candidate { Candidate { parents: set(bits), gain } }
-
-fn family(child: Field, bits: u32) -> Family { Family { child, parents: set(bits) } }
 
 // With 2 -> 1, the usual 1 -> 0 and 0 -> 2 would make a cycle. It's as good to drop the first,
 // which is settled, as to reverse the second.

@@ -1,6 +1,4 @@
-fn candidate(bits: u32, gain: Score) -> Candidate { Candidate { parents: FieldSet { bits }, gain } }
-
-fn family(child: Field, bits: u32) -> Family { Family { child, parents: FieldSet { bits } } }
+import ./made_up { candidate, family }
 
 test "the weakest link of a tempting cycle is left out" {
   candidates: List<List<Candidate>> = [

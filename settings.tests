@@ -1,6 +1,6 @@
-const fields: List<Text> = ["a", "b", "c", "d"]
+import ./tests/helpers { link }
 
-fn link(from: Str, to: Str) -> Link { Link { from, to } }
+const fields: List<Text> = ["a", "b", "c", "d"]
 
 fn requiring(required: List<Link>) -> Settings { Settings { max_parents: 2, required } }
 

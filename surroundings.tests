@@ -1,7 +1,7 @@
-type Four = Field where it < 4
-type SmallSet = u32 where it < 16
+import ./made_up { candidate }
 
-fn candidate(bits: u32, gain: Score) -> Candidate { Candidate { parents: FieldSet { bits }, gain } }
+type Four = Field where it < 4
+type SetOfFour = u32 where it < 16
 
 test "a field's parents are worth less if they cost another field its own" {
   search = Search.run([
@@ -39,15 +39,15 @@ fn total_in_order(candidates: [List<Candidate>], order: [Int]) -> Score? {
   total
 }
 
-fn ranked(listed: [(SmallSet, u8)], child: Field) -> List<Candidate> {
+fn ranked(listed: [(SetOfFour, u8)], child: Field) -> List<Candidate> {
   listed
     .map(((bits, gain)) => Candidate { parents: FieldSet { bits }.minus(child), gain })
     .sorted_by(one => -one.gain)
 }
 
 test "the best total is that of the best order of the fields" (
-  listed: [List<(SmallSet, u8)>; 4],
-  offered: List<(SmallSet, u8)>,
+  listed: [List<(SetOfFour, u8)>; 4],
+  offered: List<(SetOfFour, u8)>,
   child: Four,
   after: Four,
 ) {

@@ -1,7 +1,6 @@
 import ./best_gain { AnyParents }
+import ./made_up { SmallGain, SmallSet, candidate }
 
-type SmallSet = u32 where it < 64
-type SmallGain = u8 where it < 3
 type Width = Int where 0 <= it <= 6
 
 // Each set is asked for many times over, so that the walks run out and the table takes over.
@@ -10,9 +9,7 @@ test "the walks and the table both find the parents of the candidates that tie" 
   asked: List<SmallSet>,
   width: Width,
 ) {
-  candidates = listed
-    .map(((bits, gain)) => Candidate { parents: FieldSet { bits }, gain })
-    .sorted_by(one => -one.gain)
+  candidates = listed.map(((bits, gain)) => candidate(bits, gain)).sorted_by(one => -one.gain)
   var tied = Ties.new(candidates, AnyParents {}, width)
   for bits in asked {
     set = FieldSet { bits }

@@ -2,23 +2,7 @@
 
 import depends { CountError, CountTable, Link, NotAParent, Records, Settings, learn }
 import tasks
-import ./helpers { link }
-
-fn garden_rows() -> List<List<Text>> {
-  days: List<List<Text>> = [
-    ["yes", "wet", "muddy"],
-    ["yes", "wet", "clean"],
-    ["no", "wet", "muddy"],
-    ["no", "wet", "clean"],
-    ["no", "dry", "clean"],
-    ["no", "dry", "clean"],
-  ]
-
-  days.flat_map(day => List.filled(20, day))
-}
-
-// The records of the README's example.
-fn garden() -> Records { Records.of(["rain", "lawn", "shoes"], garden_rows()) }
+import ./helpers { garden, garden_rows, link }
 
 fn learned_table(records: Records, field: Str, required: [Link] = []) -> CountTable {
   network = learn(records, Settings { max_parents: 2, required })
@@ -30,7 +14,7 @@ fn not_a_parent_of_shoes(name: Text, parents: [Text]) -> CountError {
 }
 
 test "a parent is given by name, or left out" {
-  shoes = learned_table(garden(), "shoes")
+  shoes = learned_table(garden(20), "shoes")
   expect shoes.parents == ["lawn"]
   expect shoes.count("muddy", given: [("lawn", "wet")]) == 40
   expect shoes.count("muddy", given: [("lawn", "dry")]) == 0
@@ -38,7 +22,7 @@ test "a parent is given by name, or left out" {
 }
 
 test "a copy of the cells can be sorted, and the table counts as before" {
-  rain = learned_table(garden(), "rain")
+  rain = learned_table(garden(20), "rain")
   var cells = copy rain.cells
   cells.sort_by(cell => cell.count)
   expect cells.map(cell => "{cell.value} {cell.count}") == ["yes 40", "no 80"]
@@ -46,7 +30,7 @@ test "a copy of the cells can be sorted, and the table counts as before" {
 }
 
 test "any of the parents may be given, in any order" {
-  shoes = learned_table(garden(), "shoes", [link("rain", "shoes"), link("lawn", "shoes")])
+  shoes = learned_table(garden(20), "shoes", [link("rain", "shoes"), link("lawn", "shoes")])
   expect shoes.count("clean", given: [("rain", "no"), ("lawn", "wet")]) == 20
   expect shoes.count("clean", given: [("lawn", "wet"), ("rain", "no")]) == 20
   expect shoes.count("clean", given: [("lawn", "wet")]) == 40
@@ -55,7 +39,7 @@ test "any of the parents may be given, in any order" {
 }
 
 test "a category that was never seen counts 0, and not what the next cell does" {
-  shoes = learned_table(garden(), "shoes", each(List<Link>(), [
+  shoes = learned_table(garden(20), "shoes", each(List<Link>(), [
     link("rain", "shoes"),
     link("lawn", "shoes"),
   ]))
@@ -85,7 +69,7 @@ test "a value for another field isn't taken for the parent's" {
 }
 
 test "a question about a parent that wasn't learned doesn't stop the caller" {
-  records = Records.of(["shoes", "lawn", "rain"], garden_rows().map(row => row.reversed()))
+  records = Records.of(["shoes", "lawn", "rain"], garden_rows(20).map(row => row.reversed()))
   shoes = learned_table(records, "shoes")
   expect shoes.parents == []
   expect shoes.count("muddy", given: [("lawn", "wet")]) fails not_a_parent_of_shoes("lawn", [])
@@ -93,7 +77,7 @@ test "a question about a parent that wasn't learned doesn't stop the caller" {
 }
 
 test "the first name that isn't a parent is refused, whatever else is given" {
-  shoes = learned_table(garden(), "shoes")
+  shoes = learned_table(garden(20), "shoes")
   refusals: List<(List<(Text, Text)>, Text)> = [
     ([("Lawn", "wet")], "Lawn"),
     ([("shoes", "muddy")], "shoes"),
@@ -108,7 +92,7 @@ test "the first name that isn't a parent is refused, whatever else is given" {
 }
 
 test "a parent can't be given twice, even with the same category" {
-  shoes = learned_table(garden(), "shoes", [link("rain", "shoes"), link("lawn", "shoes")])
+  shoes = learned_table(garden(20), "shoes", [link("rain", "shoes"), link("lawn", "shoes")])
   again = ("lawn", each("wet", "dry", "damp"))
   expect shoes.count("muddy", given: [("lawn", "wet"), again]) fails :repeated_parent("lawn")
   expect shoes.count("muddy", given: [

@@ -1,5 +1,5 @@
 import depends { Problem, Records, Settings, learn }
-import ./helpers { chain, collider, link, records_of }
+import ./helpers { chain, collider, link, parity, records_of }
 
 test "a field that only bears on another through a third isn't linked to it" {
   network = learn(chain(), Settings { max_parents: each(1, 2, 99) })
@@ -17,9 +17,8 @@ test "two causes of one effect both point at it" {
 }
 
 test "parents that only matter together are found" {
-  either = records_of("abc", [("000", 20), ("011", 20), ("101", 20), ("110", 20)])
-  expect learn(either, Settings { max_parents: 2 }).links() == [link("a", "c"), link("b", "c")]
-  expect learn(either, Settings { max_parents: 1 }).links() == []
+  expect learn(parity(), Settings { max_parents: 2 }).links() == [link("a", "c"), link("b", "c")]
+  expect learn(parity(), Settings { max_parents: 1 }).links() == []
 }
 
 test "a required link stays, though the data is against it" {
@@ -93,10 +92,10 @@ test "required parents may have more combinations than any integer holds" {
 // The last field is the parity of five others, so no smaller set of them says anything about it.
 test "a field gets as many parents as it needs, up to its limit" {
   rows = List.filled_by(32, bits => bits.to_radix(2, 5)).map(row => "{row}{row.count("1") % 2}")
-  parity = records_of("abcdef", rows.map(row => (row[..], 10)))
+  records = records_of("abcdef", rows.map(row => (row[..], 10)))
   causes = ["a", "b", "c", "d", "e"].map(cause => link(cause, "f"))
-  expect learn(parity, Settings { max_parents: each(5, 99) }).links() == causes
-  expect learn(parity, Settings { max_parents: 4 }).links() == []
+  expect learn(records, Settings { max_parents: each(5, 99) }).links() == causes
+  expect learn(records, Settings { max_parents: 4 }).links() == []
 }
 
 // The fields are checked first, so a table that isn't too wide gets as far as having no records.

@@ -3,7 +3,7 @@
 
 import depends { Cost, Link, Network, Records, Settings, learn, learn_with_report }
 import ./cases { Case, check_tables, random_case, tolerance }
-import ./helpers { link }
+import ./helpers { link, reversed }
 
 fn small_case(seed: Int) -> Case {
   random_case(seed, widths: [1, 2, 3, 4, 4, 4], limits: [0, 1, 2, 2, 3, 3], knowledge: [
@@ -76,11 +76,9 @@ fn check_against_model(case: Case) {
   })
 
   expect network.unsettled
-    == network.links().filter(one => answers.any(links => links.has(link(one.to, one.from))))
+    == network.links().filter(one => answers.any(links => links.has(reversed(one))))
   check_preferences(case, network, answers)
 }
-
-fn reversed(one: Link) -> Link { link(one.to, one.from) }
 
 // No right answer comes closer to the preferences, as NOTES.md ranks them.
 fn check_preferences(case: Case, network: Network, answers: [List<Link>]) {

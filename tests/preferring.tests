@@ -1,6 +1,6 @@
 import depends { Link, Network, Records, Settings, learn, learn_with_report }
 import ./cases { Case, random_case }
-import ./helpers { chain, garden, link, records_of }
+import ./helpers { a_or_b, chain, garden, link, parity, records_of }
 
 fn preferring(preferred: [Link]) -> Settings { Settings { max_parents: 2, preferred } }
 
@@ -58,8 +58,7 @@ test "a preference does nothing to a pair with no link, or to a field and itself
 }
 
 test "a preference does nothing to a link that the data settles" {
-  records = records_of("abc", [("000", 20), ("011", 20), ("101", 20), ("111", 20)])
-  network = learn(records, preferring([link("c", "a")]))
+  network = learn(a_or_b(), preferring([link("c", "a")]))
   expect network.links() == [link("a", "c"), link("b", "c")] and network.unsettled == []
 }
 
@@ -129,11 +128,6 @@ test "preferences that form a cycle don't make one" {
   cycle: List<Link> = [link("b", "a"), link("a", "c"), link("c", "b")]
   network = learn(records_of("abc", rows), preferring(cycle))
   expect network.links().size == 3 and cycle.count(one => network.links().has(one)) == 2
-}
-
-// Any of these fields follows from the other two, which are independent.
-fn parity() -> Records {
-  records_of("abc", [("000", 20), ("011", 20), ("101", 20), ("110", 20)])
 }
 
 test "a link is turned even if another has to move for it" {

@@ -1,5 +1,5 @@
 import depends { Cost, InvalidMargin, PairError, Records, Report, Settings, learn_with_report }
-import ./helpers { chain, garden, link, records_of }
+import ./helpers { a_or_b, chain, garden, link, places, records_of }
 
 // A 0 is exact, and other costs are rounded to four places.
 fn shown(cost: Cost) -> Text {
@@ -86,10 +86,6 @@ test "limits and forbidden links rule choices out, and a settled link can still 
   expect report.network.unsettled == []
   expect verdicts(report) == ["doubtful", "doubtful", "doubtful"]
   expect verdicts(report, margin: 0.0) == ["doubtful", "firm arrow rain -> shoes", "doubtful"]
-}
-
-fn a_or_b() -> Records {
-  records_of("abc", [("000", 20), ("011", 20), ("101", 20), ("111", 20)])
 }
 
 test "two causes settle their links, but only by a little" {
@@ -213,13 +209,6 @@ test "so may one at a vast price" {
   records = Records.of(["a", "b"], List.filled_by(size, id => ["{id}", "{id}"].list()))
   report = learn_with_report(records, Settings { max_parents: 1, penalty: :per_parameter(price) })
   expect is_near(report.pairs[0].first_to_second, price * F64((size - 1) * (size - 1)))
-}
-
-// Each of 200 cities is in one of 50 countries. The countries are merged into `areas`.
-fn places(record_count: Int, areas: Int = 50) -> Records {
-  Records.of(["city", "country"], List.filled_by(record_count, record => {
-    ["{record % 200}", "{record % 200 / 4 % areas}"].list()
-  }))
 }
 
 test "fields with many categories can be firmly apart, though one decides the other" {

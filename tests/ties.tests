@@ -1,11 +1,11 @@
 // However many sets of parents tie, a table should take little more work than one of random
 // records. In a test, CPU time is a count of calls and loop passes, which is the same everywhere.
 
-import depends { Link, Penalty, Records, Settings, learn }
+import depends { Penalty, Records, Settings }
 import random
 import sim
 import tasks
-import ./helpers { link }
+import ./helpers { learn_within, link, reversed }
 
 // Ways to fill a field that make for exact ties, if the table has only a few distinct rows.
 // - An `indicator` is 1 in one row.
@@ -30,14 +30,6 @@ fn records_from(edit rng: random.Rng, patterns: [Pattern], row_count: Int, copie
   }
 
   records
-}
-
-// Returns the unsettled links.
-fn learn_within(work: Duration, records: Records, settings: Settings) -> List<Link> {
-  tasks.isolated(
-    limits: tasks.Limits { cpu: :total(work) },
-    () => learn(records, settings),
-  ).unsettled
 }
 
 // Returns a little less than the work that learning takes.
@@ -67,9 +59,9 @@ fn check_tied_table(
     settings.required = [link(fields[rng.between(1, 13)], fields[0])]
   }
 
-  unsettled = learn_within(usual * 5, records, settings)
-  settings.preferred = unsettled.map(one => link(one.to, one.from))
-  turned = learn_within(usual * 10, records, settings)
+  unsettled = learn_within(usual * 5, records, settings).unsettled
+  settings.preferred = unsettled.map(one => reversed(one))
+  turned = learn_within(usual * 10, records, settings).unsettled
   expect unsettled.is_empty() or turned != unsettled
 }
 

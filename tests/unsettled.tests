@@ -1,5 +1,5 @@
 import depends { Settings, learn }
-import ./helpers { chain, collider, link, records_of }
+import ./helpers { chain, collider, link, parity, records_of }
 
 test "a chain could run either way" {
   network = learn(chain(), Settings { max_parents: 2 })
@@ -35,6 +35,5 @@ test "knowing the end of a chain leaves the start open" {
 
 // Going by the shape of the network alone, these links would look settled.
 test "if any field follows from the other two, no direction is settled" {
-  either = records_of("abc", [("000", 20), ("011", 20), ("101", 20), ("110", 20)])
-  expect learn(either, Settings { max_parents: 2 }).unsettled == [link("a", "c"), link("b", "c")]
+  expect learn(parity(), Settings { max_parents: 2 }).unsettled == [link("a", "c"), link("b", "c")]
 }

@@ -1,9 +1,9 @@
 // The work should follow from a table's size, and not from what depends on what. In a test, CPU
 // time is a count of calls and loop passes, so these limits mean the same on every machine.
 
-import depends { Penalty, Records, Settings, learn }
+import depends { Penalty, Records, Settings }
 import random
-import tasks
+import ./helpers { learn_within }
 
 // How often a field shows its source's value, in tenths. Otherwise it's noise.
 type Fidelity = Int where 0 <= it <= 10
@@ -38,11 +38,7 @@ fn records_from(columns: [(Source, Fidelity)]) -> Records {
 }
 
 fn learn_in_time(columns: [(Source, Fidelity); 13], max_parents: Size, penalty: Penalty) {
-  records = records_from(columns)
-  network = tasks.isolated(limits: tasks.Limits { cpu: :total(budget) }, () => {
-    learn(records, Settings { max_parents, penalty })
-  })
-
+  network = learn_within(budget, records_from(columns), Settings { max_parents, penalty })
   expect network.tables.size == columns.size
 }
 
