@@ -16,7 +16,7 @@ test "the best gain is the one that a walk finds, in whatever order the sets are
   }
 }
 
-test "the note covers just the candidates that tie for it" (
+test "just the candidates that tie for the best gain are summed up" (
   listed: List<(SmallSet, SmallGain)>,
   asked: List<SmallSet>,
   width: Width,

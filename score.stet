@@ -65,7 +65,9 @@ test "the logarithm rises at every step up to a million" {
   }
 }
 
-test "it still rises at billions of records" (n: u32) { expect ln(Int(n) + 1) < ln(Int(n) + 2) }
+test "the logarithm rises at random steps up to four billion" (n: u32) {
+  expect ln(Int(n) + 1) < ln(Int(n) + 2)
+}
 
 expect ln(1) == 0 and ln(4096) == 12 * ln(2) and ln(4095) == ln(63) + ln(65)
 expect from_float(2.5) == one * 5 / 2 and to_float(-one / 4) == -0.25

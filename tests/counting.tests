@@ -102,7 +102,7 @@ test "a parent can't be given twice, even with the same category" {
   ]) fails :repeated_parent("lawn")
 }
 
-test "a refusal says what's wrong" {
+test "a count that's refused says what's wrong" {
   expect "{not_a_parent_of_shoes("sun", ["rain", "lawn"])}"
     == "sun isn't a parent of shoes, which has only rain, lawn"
   expect "{not_a_parent_of_shoes("sun", [])}" == "sun isn't a parent of shoes, which has no parents"

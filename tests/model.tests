@@ -112,17 +112,17 @@ test "the network is as good as any that a plain search finds" (seed: Int) {
   check_against_model(small_case(seed))
 }
 
-test "the same, on a fixed run of cases" {
+test "on 400 fixed cases, the network is as good as any that a plain search finds" {
   set_time_limit(120s)
   for seed in 0..400 { check_against_model(small_case(seed)) }
 }
 
-test "with preferences it's as good, and no other that's as good follows them better" (seed: Int) {
+test "preferences give a best network, and no other best one follows them better" (seed: Int) {
   set_time_limit(120s)
   check_against_model(small_case(seed).with_preferences(seed))
 }
 
-test "the same for preferences, on a fixed run of cases" {
+test "on 400 fixed cases, preferences give the best network that follows them most closely" {
   set_time_limit(120s)
   for seed in 0..400 { check_against_model(small_case(seed).with_preferences(seed)) }
 }
@@ -179,7 +179,7 @@ test "a choice costs what the best graph that makes it loses, unless there's no 
   check_report_against_model(small_case(seed))
 }
 
-test "the same for costs, on a fixed run of cases" {
+test "on 400 fixed cases, a choice costs what the best graph that makes it loses" {
   set_time_limit(120s)
   for seed in 0..400 { check_report_against_model(small_case(seed)) }
 }

@@ -62,7 +62,7 @@ test "a preference does nothing to a link that the data settles" {
   expect network.links() == [link("a", "c"), link("b", "c")] and network.unsettled == []
 }
 
-test "nor to one that other instructions settle" {
+test "a preference does nothing to a link that other instructions settle" {
   settings = preferring([link("lawn", "rain"), link("shoes", "lawn")])
   network = learn(
     garden(20),

@@ -73,7 +73,7 @@ test "each cost is what learning again loses, and each refusal is the one that i
   check_by_learning_again(case_of(seed, [2, 3, 4, 5, 6, 7]))
 }
 
-test "the same, on a fixed run of cases with ten fields" {
+test "on 12 fixed cases with ten fields, each cost and refusal is that of learning again" {
   set_time_limit(120s)
   check_by_learning_again(case_of(each(0..12), [10]))
 }

@@ -204,7 +204,7 @@ test "a cost may be too large for any integer, and a constant parent is still fr
 }
 
 // These costs are on both sides of 2^79, which is the most that a Score holds.
-test "so may one at a vast price" {
+test "a cost at a vast price is right, even if it's too large for any integer" {
   (price, size) = (each(1e18, 9e18), each(2, 259, 260, 261, 777, 778, 779))
   records = Records.of(["a", "b"], List.filled_by(size, id => ["{id}", "{id}"].list()))
   report = learn_with_report(records, Settings { max_parents: 1, penalty: :per_parameter(price) })

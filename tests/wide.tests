@@ -144,12 +144,12 @@ test "on five to nine fields, the network and its unsettled links are the model'
   check_against_model(wide_case(seed, [5, 6, 7, 8, 9]))
 }
 
-test "and so they are with preferences" (seed: Int) {
+test "with preferences, the network and its unsettled links are the wide model's" (seed: Int) {
   set_time_limit(120s)
   check_against_model(wide_case(seed, [5, 6, 7, 8, 9]).with_preferences(seed))
 }
 
-test "the same, on a fixed run of cases with a dozen fields" {
+test "on 40 fixed cases with a dozen fields, the network and its unsettled links are the model's" {
   set_time_limit(120s)
   check_against_model(wide_case(each(0..40), [12]))
 }

@@ -54,7 +54,7 @@ test "no pattern of dependencies makes for much more work" (
   })
 }
 
-test "nor does having no penalty and no limit, when most sets of parents are kept" {
+test "the work stays within budget with no penalty and no limit, when most sets are kept" {
   column = (each(Source.all), each(0, 6, 10))
   learn_in_time([column; 13], 12, :per_parameter(0.0))
 }
