@@ -36,6 +36,13 @@ test "a record of the wrong size is refused, and changes nothing" {
   expect "{RecordsError.wrong_size(problem)}" == "record 6 has 1 value for 2 fields"
 }
 
+test "of several rows of the wrong size, the first is reported" {
+  rows: List<List<Text>> = [["0", "0"], ["0", "1"], ["0", "1", "2"], ["0"]]
+  problem = WrongSize { record: 3, values: 3, fields: 2 }
+  expect Records.of(["a", "b"], rows) fails RecordsError.wrong_size(problem)
+  expect "{RecordsError.wrong_size(problem)}" == "record 3 has 3 values for 2 fields"
+}
+
 type Color = red | green | blue
 
 test "each cell counts the records that match it" (colors: List<(Color, Color, Color)>) {

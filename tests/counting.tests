@@ -2,7 +2,7 @@
 
 import depends { CountError, CountTable, Link, NotAParent, Records, Settings, learn }
 import tasks
-import ./helpers { garden, garden_rows, link }
+import ./helpers { garden, garden_rows, link, places }
 
 fn learned_table(records: Records, field: Str, required: [Link] = []) -> CountTable {
   network = learn(records, Settings { max_parents: 2, required })
@@ -128,4 +128,25 @@ test "a count that names every parent doesn't read all the cells" {
   })
 
   expect found == if required.is_empty() { 600 } else { 100 }
+}
+
+test "texts that differ only in case or spacing are categories of their own, sorted by bytes" {
+  values: List<Text> = ["wet", "Wet", "wet ", "10", "9", "é", "wet"]
+  network =
+    learn(Records.of(["a"], values.map(value => [value].list())), Settings { max_parents: 2 })
+
+  expect network.tables[0].cells.map(cell => "{cell.value}: {cell.count}")
+    == ["10: 1", "9: 1", "Wet: 1", "wet: 2", "wet : 1", "é: 1"]
+  expect network.score.to_fixed(3) == "-17.100"
+}
+
+test "a table has cells only for the combinations that were seen, however many could be" {
+  network = learn(places(10_000), Settings { max_parents: 2, required: [link("city", "country")] })
+  expect network.score.to_fixed(3) == "-99030.270"
+
+  country = network.table_of("country") else panic("every field has a table")
+  expect country.cells.size == 200
+  expect country.count("1", given: [("city", "7")]) == 50
+  expect country.count("2", given: [("city", "7")]) == 0
+  expect country.count("1") == 200
 }

@@ -1,5 +1,5 @@
 import depends { Problem, Records, Settings, learn }
-import ./helpers { chain, collider, link, parity, records_of }
+import ./helpers { chain, collider, garden, link, parity, records_of }
 
 test "a field that only bears on another through a third isn't linked to it" {
   network = learn(chain(), Settings { max_parents: each(1, 2, 99) })
@@ -77,6 +77,34 @@ test "there has to be a record, and a penalty that makes sense" {
   expect learn(records_of("ab", []), Settings { max_parents: 1 }) fails :no_records
   settings = Settings { max_parents: 1, penalty: :per_parameter(each(-1.0, F64.nan(), 1e19)) }
   expect learn(chain(), settings) fails :invalid_penalty
+}
+
+test "a mistake in the settings is reported before a lack of records, and that before the penalty" {
+  settings = Settings { max_parents: 2, penalty: :per_parameter(-1.0) }
+  expect learn(garden(0), settings) fails :no_records
+
+  misspelled = Settings { ..settings, required: [link("rain", "sun")] }
+  expect learn(garden(0), misspelled) fails :unknown_field("sun")
+}
+
+test "a pair that's preferred both ways is reported before a cycle, and a cycle before a limit" {
+  settings = Settings { max_parents: 0, required: [link("rain", "lawn"), link("lawn", "rain")] }
+  expect learn(garden(20), settings) fails Problem.required_cycle(["lawn", "rain"])
+
+  both = Settings { ..settings, preferred: [link("lawn", "shoes"), link("shoes", "lawn")] }
+  expect learn(garden(20), both) fails Problem.preferred_both_ways(link("lawn", "shoes"))
+}
+
+test "records that are added later change the next network, and not one that was learned" {
+  var records = records_of("ab", [("00", 10), ("01", 10), ("10", 10), ("11", 10)])
+  earlier = learn(records, Settings { max_parents: 2 })
+  for _ in 0..40 {
+    records.add(["0", "0"])
+    records.add(["1", "1"])
+  }
+
+  expect earlier.links() == [] and earlier.tables.map(counts => counts.total()) == [40, 40]
+  expect learn(records, Settings { max_parents: 2 }).links() == [link("a", "b")]
 }
 
 test "required parents may have more combinations than any integer holds" {

@@ -1,6 +1,6 @@
 import depends { Link, Network, Records, Settings, learn, learn_with_report }
 import ./cases { Case, random_case }
-import ./helpers { a_or_b, chain, garden, link, parity, records_of }
+import ./helpers { a_or_b, chain, garden, link, parity, records_of, reversed }
 
 fn preferring(preferred: [Link]) -> Settings { Settings { max_parents: 2, preferred } }
 
@@ -76,6 +76,21 @@ test "a preference does nothing to a link that other instructions settle" {
   expect network.unsettled == []
 }
 
+test "a preference does nothing to a link that a limit settles, and the report rules it out" {
+  preferred: List<Link> = [link("rain", "lawn"), link("shoes", "lawn")]
+  settings = Settings { ..preferring(preferred), parent_limits: Map.of_pairs([("lawn", 0)]) }
+  network = learn(garden(20), settings)
+  expect network.links() == [link("lawn", "rain"), link("lawn", "shoes")]
+  expect network.unsettled == []
+
+  report = learn_with_report(garden(20), settings)
+  for one in preferred {
+    pair = report.pair(one.from, one.to)
+    expect pair.verdict() == :firm_arrow(reversed(one))
+    expect pair.first_to_second == :ruled_out(:too_many_required("lawn"))
+  }
+}
+
 test "an unknown name fails, and so does preferring both directions" {
   misspelled = preferring([link("Lawn", "rain")])
   expect learn(garden(20), misspelled) fails :unknown_field("Lawn")
@@ -106,6 +121,18 @@ test "a preference that gives way may leave its pair with no link" {
   expect network.links() == [link("b", "a"), link("b", "c")]
   expect network.unsettled == network.links()
   expect preferred.filter(one => not network.has_link(one.from, one.to)) == [link("c", "a")]
+}
+
+test "of the many best networks on four copies of a field, the order of the fields picks one" {
+  records = records_of("abcd", [("0000", 20), ("1111", 20)])
+  usual = learn(records, preferring([]))
+  expect usual.links() == [link("a", "b"), link("a", "c"), link("a", "d")]
+
+  turned = learn(records, preferring([link("d", "a"), link("c", "b")]))
+  expect turned.links() == [link("d", "a"), link("a", "b"), link("a", "c")]
+  for network in [usual, turned] {
+    expect network.unsettled == network.links() and network.score.to_fixed(3) == "-40.637"
+  }
 }
 
 // Each field agrees with the one before it three times in four.

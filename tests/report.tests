@@ -141,6 +141,13 @@ test "the margin is 3 unless another is given" {
   expect verdicts(report) == [verdict]
 }
 
+test "a parameter that's priced at 0.1 costs a hair more than a margin of 0.1" {
+  records = records_of("ab", [("00", 10), ("01", 10), ("10", 10), ("11", 10)])
+  report = learn_with_report(records, Settings { max_parents: 2, penalty: :per_parameter(0.1) })
+  expect verdicts(report, margin: 0.1) == ["firmly apart"]
+  expect verdicts(report, margin: 0.1000001) == ["doubtful"]
+}
+
 test "a margin can't be negative or not a number" {
   pair = learn_with_report(garden(20), Settings { max_parents: 2 }).pairs[0]
   expect pair.verdict(each(-1.0, -1e-300, -F64.infinity(), F64.nan())) fails InvalidMargin { .. }
