@@ -2,14 +2,8 @@
 # Runs and proves the README's examples in a project of its own, as a user would.
 set -eu
 
-package=$PWD
-project=$(mktemp -d)
-trap 'rm -rf "$project"' EXIT
-cd "$project"
+. test/importing_project.sh
 
-stet new . tool empty
-stet add "$package" local/depends
-rm -f src/*.tests
 awk '/^```/ { file = /stet/ ? "example" ++count : ""; next } file { print > file }' "$package/README.md"
 
 for example in example*; do

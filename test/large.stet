@@ -1,7 +1,7 @@
 // Learns known networks from a long table and from wide ones.
 
-import depends { Link, Records, Settings }
-import random
+import depends { Settings }
+import ./helpers { Source, chain, reversed }
 
 // From the third on, a field usually has the higher of two earlier fields' values.
 fn true_parents(field: Int) -> List<Int> {
@@ -9,18 +9,14 @@ fn true_parents(field: Int) -> List<Int> {
 }
 
 fn check_recovery(field_count: Int, record_count: Int) {
-  fields = List.filled_by(field_count, field => "f{field}")
-  var records = Records.new(fields), rng = random.new(1)
-  for _ in 0..record_count {
-    var values = List<Int>()
-    for field in 0..field_count {
-      highest = true_parents(field).map(parent => values[parent]).max()
-      values.push(if highest is some(value) and rng.chance(0.6) { value } else { rng.below(3) })
-    }
-
-    records.add(values.map(value => "{value}"))
+  source = Source {
+    parents: List.filled_by(field_count, true_parents),
+    categories: 3,
+    fidelity: 0.6,
   }
 
+  records = source.sample(record_count, seed: 1)
+  fields = records.fields
   network = depends.learn(records, Settings { max_parents: 3 })
   for field, name in fields {
     counts = network.table_of(name) else panic("{name} has no table")
@@ -31,29 +27,18 @@ fn check_recovery(field_count: Int, record_count: Int) {
   }
 }
 
-// Each field usually copies the one before it. Such a chain could run either way, unless the
-// direction of an earlier link is known.
+// A chain could run either way, unless the direction of an earlier link is known.
 fn check_chain(field_count: Int, known: Int) {
-  fields = List.filled_by(field_count, field => "f{field}")
-  var records = Records.new(fields), rng = random.new(2)
-  for _ in 0..5_000 {
-    var values: List<Int> = [rng.below(2)]
-    for at in 1..field_count {
-      values.push(if rng.chance(0.7) { values[at - 1] } else { rng.below(2) })
-    }
-
-    records.add(values.map(value => "{value}"))
-  }
-
-  chain = List.filled_by(field_count - 1, at => Link { from: fields[at], to: fields[at + 1] })
-  network = depends.learn(records, Settings { max_parents: 2, required: [chain[known]] })
-  if network.links() != chain { panic("the chain has the links {network.links()}") }
-  if network.unsettled != chain[..known] { panic("the chain leaves {network.unsettled} unsettled") }
+  source = chain(field_count, categories: 2, fidelity: 0.7)
+  (records, links) = (source.sample(5_000, seed: 2), source.links())
+  network = depends.learn(records, Settings { max_parents: 2, required: [links[known]] })
+  if network.links() != links { panic("the chain has the links {network.links()}") }
+  if network.unsettled != links[..known] { panic("the chain leaves {network.unsettled} unsettled") }
 
   // Preferring the whole chain backward turns just the links that were unsettled.
-  preferred = chain.map(link => Link { from: link.to, to: link.from })
-  turned = depends.learn(records, Settings { max_parents: 2, required: [chain[known]], preferred })
-  if turned.links() != preferred[..known].reversed() + chain[known..] {
+  preferred = links.map(reversed)
+  turned = depends.learn(records, Settings { max_parents: 2, required: [links[known]], preferred })
+  if turned.links() != preferred[..known].reversed() + links[known..] {
     panic("the turned chain has the links {turned.links()}")
   }
 }

@@ -2,14 +2,7 @@
 # A program that could make a table count wrongly has to be refused when it's compiled.
 set -eu
 
-package=$PWD
-project=$(mktemp -d)
-trap 'rm -rf "$project"' EXIT
-cd "$project"
-
-stet new . tool empty
-stet add "$package" local/depends
-rm -f src/*.tests
+. test/importing_project.sh
 
 # Writes a program that does this with `rain`, its own copy of the garden's table, and then counts.
 write_program() {

@@ -1,27 +1,12 @@
 // Times the report against learning alone, at the sizes where it may take ten times as long.
 
-import depends { Link, Records, Settings }
-import random
-
-// Each field usually copies the one before it.
-fn chain(field_count: Int, record_count: Int) -> Records {
-  var records = Records.new(List.filled_by(field_count, field => "f{field}")), rng = random.new(4)
-  for _ in 0..record_count {
-    var values: List<Int> = [rng.below(3)]
-    for at in 1..field_count {
-      values.push(if rng.chance(0.6) { values[at - 1] } else { rng.below(3) })
-    }
-
-    records.add(values.map(value => "{value}"))
-  }
-
-  records
-}
+import depends { Link, Settings }
+import ./helpers { chain }
 
 // The chain's first link is required, which makes a firm arrow of each link after it.
 pub fn check_chain(field_count: Int, record_count: Int) {
-  records = chain(field_count, record_count)
-  links = List.filled_by(field_count - 1, at => Link { from: "f{at}", to: "f{at + 1}" })
+  source = chain(field_count, categories: 3, fidelity: 0.6)
+  (records, links) = (source.sample(record_count, seed: 4), source.links())
   settings = Settings { max_parents: 3, required: [links[0]] }
 
   start = Clock.monotonic()

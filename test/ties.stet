@@ -1,7 +1,8 @@
 // Times tables in which many sets of parents tie, each against a like table of random records.
 
-import depends { Link, Network, Problem, Records, Settings }
+import depends { Network, Problem, Records, Settings }
 import random
+import ./helpers { reversed }
 
 fn table_of(field_count: Int, record_count: Int, record: fn(Int) -> List<Int>) -> Records {
   var records = Records.new(List.filled_by(field_count, field => "f{field}"))
@@ -58,8 +59,7 @@ fn run_within(
 // Returns the usual network, and the one with its first unsettled link preferred the other way.
 fn check_times(tied: Records, like: Records, settings: Settings) -> (Network, Network) {
   usual = check_learning(5, tied, like, settings)
-  first = usual.unsettled[0]
-  preferred = Link { from: first.to, to: first.from }
+  preferred = reversed(usual.unsettled[0])
   turned = check_learning(10, tied, like, Settings { ..settings, preferred: [preferred] })
   if not turned.unsettled.has(preferred) { panic("{preferred} wasn't followed") }
   (usual, turned)
