@@ -9,7 +9,7 @@ part proofs/regretting
 import ./best_gain { Notes }
 import ./field_set { Field, FieldSet }
 import ./likelihood { Family }
-import ./search { Search, Ways, step_goes_before, way_is_short }
+import ./search { Search, Ways, fields_before, way_is_short }
 import ./ties { Ties }
 
 // Counts what's unwelcome about some families. Each count outweighs all the later ones.
@@ -196,42 +196,21 @@ fn regret_of(set: FieldSet, known: [Regret?]) -> Regret {
   known[set.bits] else panic("a set that a best network starts with is reached")
 }
 
-// Returns a best network with the least regret. Ties go as they do in `best_network`.
+// Returns a best network with the least regret.
 fn Regrets.closest(self) -> List<Family> {
   spec all = field_set.first(@search.candidates.size)
 
   claim @search.is_best(result) and is_floor(opposed_in(result, @wishes), all, @search, @wishes)
 
-  // This is built from the end. `so_far` is its regret, and `left` has the fields that come before.
-  var families = List<Family>(), so_far = Regret {}, left = @search.all_fields()
-  least = regret_of(left, @known)
-  while left != FieldSet {} {
-    // These families complete a best network on the fields that are left to a best one on all.
-    invariant @search.leads(left, families, all)
-    invariant opposed_in(families, @wishes) == so_far.opposed <= least.opposed
-    decreases left.bits
-
-    family = @ending_for(least, left, so_far)
-    proof step_goes_before(@search, family, left, families, all)
-    families.insert(0, family)
-    so_far = so_far.plus(@of_family(family))
-    left = left.minus(family.child)
-  }
-
+  families = @search.best_network_where((set, ending) => @is_closest_ending(set, ending))
+  proof endings_keep_floor(self, families, all)
   families
 }
 
-// Returns a family that can end the set in a network with this total, given the regret of the rest.
-fn Regrets.ending_for(self, total: Regret, set: FieldSet, rest: Regret) -> Family {
-  claim @search.is_ending(set, result)
-  claim opposed_parents(result, @wishes) + rest.opposed <= total.opposed
-
-  for ending in reverse @search.best_endings(set) {
-    before = regret_of(set.minus(ending.child), @known)
-    if before.plus(@of_family(ending)).plus(rest) == total { return ending }
-  }
-
-  panic("the least regret is that of some ending")
+// Returns whether the set can end with this family and still have its least regret.
+fn Regrets.is_closest_ending(self, set: FieldSet, ending: Family) -> Bool {
+  before = regret_of(set.minus(ending.child), @known)
+  before.plus(@of_family(ending)) == regret_of(set, @known)
 }
 
 fn Regrets.of_family(self, family: Family) -> Regret {

@@ -70,7 +70,8 @@ inline fn best_total(
   best
 }
 
-// Returns a best network, with each field after its parents. The required links must have no cycle.
+// Returns the usual best network, with each field after its parents. The required links must have
+// no cycle.
 pub fn Search.best_network(self) -> List<Family> {
   claim every family in result { is_candidate(family, @candidates) }
   claim every field in 0..@candidates.size {
@@ -80,29 +81,38 @@ pub fn Search.best_network(self) -> List<Family> {
   claim is_arranged(result)
   claim @is_best(result)
 
+  families = @best_network_where((_, _) => true)
+  proof way_is_arranged(self, families, @all_fields())
+  families
+}
+
+// Returns a best network, by ending each set with the first of its `best_endings` that's accepted.
+// Every network that's returned comes from here, so all break their ties alike. Each set that's
+// come to must have an ending that's accepted.
+internal fn Search.best_network_where(
+  self,
+  accepts: pure fn(FieldSet, Family) -> Bool,
+) -> List<Family> {
+  spec all = field_set.first(@candidates.size)
+
+  claim @is_best(result)
+  claim every at, family in result { accepts(fields_before(result[at + 1..], all), family) }
+
   // This is built from the end, and `left` has the fields that will come before all of it.
   var families = List<Family>(), left = @all_fields()
   while left != FieldSet {} {
-    invariant every field in 0..@candidates.size {
-      left.has(field) or any family in families { family.child == field }
-    }
-
-    invariant every family in families { not left.has(family.child) }
-
-    invariant every at, family in families {
-      every parent in 0..field_set.capacity {
-        if family.parents.has(parent) {
-          left.has(parent) or any i in 0..at { families[i].child == parent }
-        }
-      }
-    }
-
     // These families complete a best network on the fields that are left to a best one on all.
-    invariant @leads(left, families, field_set.first(@candidates.size))
+    invariant @leads(left, families, all) and left == fields_before(families, all)
+    invariant every at, family in families {
+      accepts(fields_before(families[at + 1..], all), family)
+    }
+
     decreases left.bits
 
-    family = @best_endings(left).last() else panic("the required links have no cycle")
-    proof step_goes_before(self, family, left, families, field_set.first(@candidates.size))
+    endings = @best_endings(left)
+    family = endings.first_where(ending => accepts(left, ending))
+      else panic("a best network on a set has an ending that's accepted")
+    proof step_goes_before(self, family, left, families, all)
     families.insert(0, family)
     left = left.minus(family.child)
   }
@@ -175,16 +185,15 @@ internal inline fn Search.note_endings<N: Notes>(
   claim tied.is_for(@candidates[child], notes)
   claim @are_endings(result, set, child, notes)
 
-  if not set.has(child) { return none }
-  others = set.minus(child)
-  before = @totals[others.bits]
-  if before == impossible { return none }
+  gain = try @gain_to_end(set, child)
   proof unfold is_right_for(set, @candidates, @totals)
-  tied.within(others, gain: @totals[set.bits] - before)
+  tied.within(set.minus(child), gain)
 }
 
-// Returns every family that can come last in a best network on this set. There can be thousands, so
-// a pass over many sets should use `note_endings`.
+// Returns every family that can come last in a best network on this set, in the order that breaks
+// ties. Later fields are first, so that earlier ones tend to be the parents, and a field's families
+// are in the order of its candidates. There can be thousands, so a pass over many sets should use
+// `note_endings`.
 internal fn Search.best_endings(self, set: FieldSet) -> List<Family> {
   claim every family in result {
     is_candidate(family, @candidates)
@@ -198,17 +207,16 @@ internal fn Search.best_endings(self, set: FieldSet) -> List<Family> {
   }
 
   var endings = List<Family>()
-  for child, own in @candidates {
+  for child, own in reverse @candidates {
+    gain = @gain_to_end(set, child) else continue
     others = set.minus(child)
-    before = @totals[others.bits]
-    if not set.has(child) or before == impossible { continue }
-    tied = with_gain(own, @totals[set.bits] - before)
-    for at, candidate in reverse tied {
+    tied = with_gain(own, gain)
+    for at, candidate in tied {
       invariant every family: Family {
-        if family.child < child and @is_ending(set, family) { endings.has(family) }
+        if family.child > child and @is_ending(set, family) { endings.has(family) }
       }
 
-      invariant every done in tied[at..] {
+      invariant every done in tied[..at] {
         if done.parents.is_within(others) { endings.has(Family { child, parents: done.parents }) }
       }
 
@@ -219,6 +227,14 @@ internal fn Search.best_endings(self, set: FieldSet) -> List<Family> {
   }
 
   endings
+}
+
+// Returns what the child must gain from the set's other fields, to come last in a best network on
+// the set. It's none if the child isn't in the set, or the others have no network without it.
+inline fn Search.gain_to_end(self, set: FieldSet, child: Field) -> Score? {
+  if not set.has(child) { return none }
+  before = @totals[set.minus(child).bits]
+  if before == impossible { none } else { @totals[set.bits] - before }
 }
 
 // Returns the best total gain of a network on all the fields.
@@ -288,6 +304,12 @@ pub spec fn Search.are_endings<N: Notes>(
 pub spec fn Search.leads(self, from: FieldSet, steps: [Family], to: FieldSet) -> Bool {
   last = steps.last() else return from == to
   @is_ending(to, last) and @leads(from, steps[..steps.size - 1], to.minus(last.child))
+}
+
+// The set's fields, apart from the children of these last families.
+pub spec fn fields_before(last: [Family], set: FieldSet) -> FieldSet {
+  first = last.first() else return set
+  fields_before(last[1..], set).minus(first.child)
 }
 
 pub spec fn Search.is_best(self, families: [Family]) -> Bool {

@@ -147,3 +147,13 @@ spec fn are_wishes(wishes: [Wish], possible: [FieldSet], preferred: [FieldSet]) 
     }
   }
 }
+
+// If each family keeps to the least regret of the set that it ends, so does the whole network.
+proof fn endings_keep_floor(regrets: Regrets, steps: [Family], set: FieldSet) {
+  require regrets.search.leads(FieldSet {}, steps, set)
+  require every at, family in steps {
+    regrets.is_closest_ending(fields_before(steps[at + 1..], set), family)
+  }
+
+  claim is_floor(opposed_in(steps, regrets.wishes), set, regrets.search, regrets.wishes)
+}
