@@ -68,23 +68,25 @@ inline fn Best.join(self, other: Best<N>) -> Best<N> {
   Best { gain: max(@gain, other.gain), note }
 }
 
-// A table for every set would take too much memory. This one is for the sets that differ only in
-// the `low` fields, and is filled again when the others change. So ask in order, up or down.
+// A table for every set would take too much memory. This one is for one block of sets, which differ
+// only in the `low` fields. Each move to another block empties it, so ask in order, up or down.
 pub type BestGains<N: Notes> {
   pub readonly candidates: [Candidate],
   pub readonly notes: N,
   low: FieldSet,
+  // The other fields that the block's sets have.
   high: FieldSet,
+  // This is empty until one of the block's sets is asked for.
   bests: List<Best<N>>,
 }
-  claim is_table(@bests, @candidates, @notes, @low, @high)
+  claim @bests.is_empty() or is_table(@bests, @candidates, @notes, @low, @high)
 
-// The table covers the first `width` fields.
-pub fn BestGains.new(candidates: [Candidate], notes: N, width: FieldCount) -> BestGains<N> {
+pub fn BestGains.new(candidates: [Candidate], notes: N, field_count: FieldCount) -> BestGains<N> {
   claim result.candidates == candidates and identical(result.notes, notes)
 
-  (low, high) = (FieldSet.matching(width, _ => true), FieldSet {})
-  BestGains { candidates, notes, low, high, bests: tabulate(candidates, notes, low, high) }
+  // With half the fields in it, the table is both small and seldom filled.
+  low = FieldSet.matching(field_count / 2, _ => true)
+  BestGains { candidates, notes, low, high: FieldSet {}, bests: [] }
 }
 
 // Returns the best of the candidates whose parents are all in the set.
@@ -92,20 +94,27 @@ pub inline fn BestGains.within(edit self, set: FieldSet) -> Best<N> {
   claim @candidates == old @candidates and identical(@notes, old @notes)
   claim result.is_of(@candidates, @notes, set)
 
-  high = @high_part(set)
-  if high != @high {
-    @bests = tabulate(@candidates, @notes, @low, high)
-    @high = high
-  }
-
+  _ = @move_to(set)
+  if @bests.is_empty() { @bests = tabulate(@candidates, @notes, @low, @high) }
   @bests[set.among(@low).bits]
 }
 
-// One filling of the table serves all the sets that have the same high part.
-pub fn BestGains.high_part(self, set: FieldSet) -> FieldSet { set.without(@low) }
+// Moves to the set's block, without filling the table. Returns false if it was there already.
+pub inline fn BestGains.move_to(edit self, set: FieldSet) -> Bool {
+  claim @candidates == old @candidates and identical(@notes, old @notes)
+  claim @high == set.without(@low)
+
+  high = set.without(@low)
+  if high == @high { return false }
+  @bests.clear()
+  @high = high
+  true
+}
 
 // Filling it looks at each candidate, and then joins half of the entries for each low field.
-pub fn BestGains.steps_to_fill(self) -> Int { @candidates.size + @bests.size / 2 * @low.size() }
+pub fn BestGains.steps_to_fill(self) -> Int {
+  @candidates.size + (Int(@low.bits) + 1) / 2 * @low.size()
+}
 
 // Returns the best for each subset of the `low` fields, when the `high` ones may be used too.
 fn tabulate<N: Notes>(

@@ -1,14 +1,12 @@
-import ./made_up { SmallGain, SmallSet, candidate }
-
-type Width = Int where 0 <= it <= 6
+import ./made_up { SmallFieldCount, SmallGain, SmallSet, candidate }
 
 test "the best gain is the one that a walk finds, in whatever order the sets are asked for" (
   listed: List<(SmallSet, u8)>,
   asked: List<SmallSet>,
-  width: Width,
+  field_count: SmallFieldCount,
 ) {
   candidates = listed.map(((bits, gain)) => candidate(bits, gain))
-  var gains = BestGains.new(candidates, NoNotes {}, width)
+  var gains = BestGains.new(candidates, NoNotes {}, field_count)
   for bits in asked {
     set = FieldSet { bits }
     usable = candidates.filter(one => one.parents.is_within(set))
@@ -19,10 +17,10 @@ test "the best gain is the one that a walk finds, in whatever order the sets are
 test "just the candidates that tie for the best gain are summed up" (
   listed: List<(SmallSet, SmallGain)>,
   asked: List<SmallSet>,
-  width: Width,
+  field_count: SmallFieldCount,
 ) {
   candidates = listed.map(((bits, gain)) => candidate(bits, gain))
-  var gains = BestGains.new(candidates, AnyParents {}, width)
+  var gains = BestGains.new(candidates, AnyParents {}, field_count)
   for bits in asked {
     set = FieldSet { bits }
     best = gains.within(set)

@@ -10,6 +10,10 @@ import ./score { Score }
 pub type SmallSet = u32 where it < 64
 pub type SmallGain = u8 where it < 3
 
+// A table of best gains covers half the fields, so with these it covers none to all of a
+// SmallSet's.
+pub type SmallFieldCount = Int where 0 <= it <= 12
+
 pub fn candidate(bits: u32, gain: Score) -> Candidate {
   Candidate { parents: FieldSet { bits }, gain }
 }

@@ -140,9 +140,8 @@ fn Regrets.run(search: Search, is_reached: [Bool], wishes: [Wish]) -> Regrets {
   proved require wishes.size == search.candidates.size
   claim result.search == search and result.wishes == wishes
 
-  width = wishes.size
-  var tied = List.filled_by(width, child => {
-    Ties.new(search.candidates[child], wishes[child], width: width / 2)
+  var tied = List.filled_by(wishes.size, child => {
+    Ties.new(search.candidates[child], wishes[child], field_count: wishes.size)
   })
 
   var known = List<Regret?>.filled(search.totals.size, none)

@@ -28,8 +28,7 @@ internal fn Search.run(take candidates: List<List<Candidate>>) -> Search {
   proved require every own in candidates { is_ranked(own) }
   claim result.candidates == candidates
 
-  // With half the fields in them, the tables are both small and seldom filled.
-  var gains = candidates.map(own => BestGains.new(own, NoNotes {}, width: candidates.size / 2))
+  var gains = candidates.map(own => BestGains.new(own, NoNotes {}, candidates.size))
   var totals = List.filled(1 << candidates.size, impossible)
   totals[0] = 0
   for bits in 1..totals.size {
@@ -135,9 +134,9 @@ pub fn Search.retrace(self) -> Ways {
     every parent in 0..field_set.capacity { parents.has(parent) == @has_best_with(parent, child) }
   }
 
-  width = @candidates.size
-  var tied = @candidates.map(own => Ties.new(own, AnyParents {}, width: width / 2))
-  var possible = List.filled(width, FieldSet {})
+  field_count = @candidates.size
+  var tied = @candidates.map(own => Ties.new(own, AnyParents {}, field_count))
+  var possible = List.filled(field_count, FieldSet {})
   var is_reached = List.filled(@totals.size, false)
   is_reached[@all_fields().bits] = true
   proof retracing_starts(self)
@@ -146,7 +145,7 @@ pub fn Search.retrace(self) -> Ways {
 
     if not is_reached[bits] { continue }
     set = FieldSet { bits: u32(bits) }
-    for child in 0..width {
+    for child in 0..field_count {
       invariant @is_retraced(possible, is_reached, bits + 1)
         and is_reached[bits]
         and @are_ties(tied)

@@ -22,8 +22,8 @@ pub type Completions {
 pub fn Completions.run(search: Search) -> Completions {
   claim result.search == search
 
-  width = search.candidates.size
-  var best_gains = search.candidates.map(own => BestGains.new(own, NoNotes {}, width: width / 2))
+  field_count = search.candidates.size
+  var best_gains = search.candidates.map(own => BestGains.new(own, NoNotes {}, field_count))
   var gains = List.filled(search.totals.size, impossible)
   gains[gains.size - 1] = 0
   for bits in reverse 0..gains.size - 1 {
@@ -96,11 +96,11 @@ pub fn Completions.around(self, child: Field) -> Surroundings {
 }
 
 // Gives the set this total, and offers it to each set that has one field fewer.
-inline fn pass_down(edit totals: [Score], set: FieldSet, total: Score, width: FieldCount) {
-  claim has_passed_down(totals, old totals, set, total, width)
+inline fn pass_down(edit totals: [Score], set: FieldSet, total: Score, field_count: FieldCount) {
+  claim has_passed_down(totals, old totals, set, total, field_count)
 
   totals[set.bits] = total
-  for field in 0..width {
+  for field in 0..field_count {
     fewer = set.minus(field).bits
     if totals[fewer] < total { totals[fewer] = total }
   }

@@ -7,22 +7,20 @@ import ./score { Score }
 
 // Most ties are between a few candidates, and a walk through those is quickest. But thousands can
 // tie in every set. So once the walks have taken as many steps as filling the table would, the
-// table answers for the rest of the sets that it covers. Ask in order, up or down.
+// table answers for the rest of its block of sets. Ask in order, up or down.
 pub type Ties<N: Notes> {
   pub readonly table: BestGains<N>,
-  // The steps are counted for the sets that have just these of the table's high fields.
-  high: FieldSet,
+  // The steps that the walks may still take in the table's block.
   steps_left: Int,
 }
   claim is_ranked(@table.candidates)
 
-// The table covers the first `width` fields.
-internal fn Ties.new(candidates: [Candidate], notes: N, width: FieldCount) -> Ties<N> {
+internal fn Ties.new(candidates: [Candidate], notes: N, field_count: FieldCount) -> Ties<N> {
   proved require is_ranked(candidates)
   claim result.is_for(candidates, notes)
 
-  table = BestGains.new(candidates, notes, width)
-  Ties { steps_left: table.steps_to_fill(), high: FieldSet {}, table }
+  table = BestGains.new(candidates, notes, field_count)
+  Ties { steps_left: table.steps_to_fill(), table }
 }
 
 // Joins the notes of the candidates within the set that have this gain, if there are any. No
@@ -35,12 +33,7 @@ internal inline fn Ties.within(edit self, set: FieldSet, gain: Score) -> N.Note?
   claim @is_for(candidates, notes)
   claim sums_up(result, gain, candidates, notes, set)
 
-  high = @table.high_part(set)
-  if high != @high {
-    @high = high
-    @steps_left = @table.steps_to_fill()
-  }
-
+  if @table.move_to(set) { @steps_left = @table.steps_to_fill() }
   if @steps_left < 0 {
     best = @table.within(set)
     return if best.gain == gain and gain != impossible { best.note } else { none }

@@ -1,16 +1,14 @@
 import ./best_gain { AnyParents }
-import ./made_up { SmallGain, SmallSet, candidate }
-
-type Width = Int where 0 <= it <= 6
+import ./made_up { SmallFieldCount, SmallGain, SmallSet, candidate }
 
 // Each set is asked for many times over, so that the walks run out and the table takes over.
 test "the walks and the table both find the parents of the candidates that tie" (
   listed: List<(SmallSet, SmallGain)>,
   asked: List<SmallSet>,
-  width: Width,
+  field_count: SmallFieldCount,
 ) {
   candidates = listed.map(((bits, gain)) => candidate(bits, gain)).sorted_by(one => -one.gain)
-  var tied = Ties.new(candidates, AnyParents {}, width)
+  var tied = Ties.new(candidates, AnyParents {}, field_count)
   for bits in asked {
     set = FieldSet { bits }
     usable = candidates.filter(one => one.parents.is_within(set))
