@@ -6,7 +6,7 @@ test "the best gain is the one that a walk finds, in whatever order the sets are
   field_count: SmallFieldCount,
 ) {
   candidates = listed.map(((bits, gain)) => candidate(bits, gain))
-  var gains = BestGains.new(candidates, NoNotes {}, field_count)
+  var gains = BestGains.new(candidates, NoSummary {}, field_count)
   for bits in asked {
     set = FieldSet { bits }
     usable = candidates.filter(one => one.parents.is_within(set))
@@ -25,6 +25,6 @@ test "just the candidates that tie for the best gain are summed up" (
     set = FieldSet { bits }
     best = gains.within(set)
     tied = candidates.filter(one => one.parents.is_within(set) and one.gain == best.gain)
-    expect best.note == FieldSet.matching(6, field => tied.any(one => one.parents.has(field)))
+    expect best.summary == FieldSet.matching(6, field => tied.any(one => one.parents.has(field)))
   }
 }

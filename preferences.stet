@@ -6,7 +6,7 @@
 
 part proofs/regretting
 
-import ./best_gain { Notes }
+import ./best_gain { Summarizer }
 import ./field_set { Field, FieldSet }
 import ./likelihood { Family }
 import ./search { Search, Ways, fields_before, way_is_short }
@@ -57,14 +57,14 @@ fn Wish.regret(self, parents: FieldSet) -> Regret {
 }
 
 // Of the sets of parents that tie, only the least regret matters.
-Wish is Notes {
-  Note = Regret
+Wish is Summarizer {
+  Summary = Regret
   fn of(self, parents: FieldSet) -> Regret { @regret(parents) }
   fn join(a: Regret, b: Regret) -> Regret { min(a, b) }
 
-  // A mark is a number of opposed links that can be kept to.
-  spec fn has_mark(note: Regret, mark: Int) -> Bool { note.opposed <= mark }
-  spec fn gives_mark(self, parents: FieldSet, mark: Int) -> Bool { @opposed_among(parents) <= mark }
+  // A fact is a number, and says that there are at most that many opposed links.
+  spec fn tells(summary: Regret, fact: Int) -> Bool { summary.opposed <= fact }
+  spec fn is_true_of(self, parents: FieldSet, fact: Int) -> Bool { @opposed_among(parents) <= fact }
 }
 
 // Returns a best network, with each field after its parents. For each field, `preferred` has the
@@ -178,7 +178,7 @@ inline fn least_regret(
       }
     }
 
-    last = search.note_endings(set, child, edit tied[child]) else continue
+    last = search.sum_up_endings(set, child, edit tied[child]) else continue
     before = regret_of(set.minus(child), known)
     regret = before.plus(last)
     proof child_gives_floor(before, last, regret, set, child, search, wishes)

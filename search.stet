@@ -6,7 +6,7 @@
 
 part proofs/retracing, proofs/totals
 
-import ./best_gain { AnyParents, BestGains, NoNotes, Notes, impossible }
+import ./best_gain { AnyParents, BestGains, NoSummary, Summarizer, impossible }
 import ./candidates { Candidate, is_ranked }
 import ./field_set { Field, FieldSet }
 import ./score { Score }
@@ -28,7 +28,7 @@ internal fn Search.run(take candidates: List<List<Candidate>>) -> Search {
   proved require every own in candidates { is_ranked(own) }
   claim result.candidates == candidates
 
-  var gains = candidates.map(own => BestGains.new(own, NoNotes {}, candidates.size))
+  var gains = candidates.map(own => BestGains.new(own, NoSummary {}, candidates.size))
   var totals = List.filled(1 << candidates.size, impossible)
   totals[0] = 0
   for bits in 1..totals.size {
@@ -46,7 +46,7 @@ internal fn Search.run(take candidates: List<List<Candidate>>) -> Search {
 // Works out a set's total from those of its subsets.
 inline fn best_total(
   candidates: [List<Candidate>],
-  edit gains: [BestGains<NoNotes>],
+  edit gains: [BestGains<NoSummary>],
   totals: [Score],
   set: FieldSet,
 ) -> Score {
@@ -155,7 +155,7 @@ pub fn Search.retrace(self) -> Ways {
         }
       }
 
-      parents = @note_endings(set, child, edit tied[child]) else continue
+      parents = @sum_up_endings(set, child, edit tied[child]) else continue
       spec (was_possible, was_reached) = (possible, is_reached)
       possible[child].bits |= parents.bits
       is_reached[set.minus(child).bits] = true
@@ -169,20 +169,20 @@ pub fn Search.retrace(self) -> Ways {
   Ways { possible_parents: possible, is_reached }
 }
 
-// Joins the notes of the child's families that can come last in a best network on this set, if it
-// has any. `tied` is the child's.
-internal inline fn Search.note_endings<N: Notes>(
+// Sums up the child's families that can come last in a best network on this set, if it has any.
+// `tied` is the child's.
+internal inline fn Search.sum_up_endings<S: Summarizer>(
   self,
   set: FieldSet,
   child: Field,
-  edit tied: Ties<N>,
-) -> N.Note? {
-  spec notes = (old tied).table.notes
+  edit tied: Ties<S>,
+) -> S.Summary? {
+  spec summarizer = (old tied).table.summarizer
 
   proved require child < @candidates.size and set.bits < @totals.size
   proved require tied.table.candidates == @candidates[child]
-  claim tied.is_for(@candidates[child], notes)
-  claim @are_endings(result, set, child, notes)
+  claim tied.is_for(@candidates[child], summarizer)
+  claim @are_endings(result, set, child, summarizer)
 
   gain = try @gain_to_end(set, child)
   proof unfold is_right_for(set, @candidates, @totals)
@@ -192,7 +192,7 @@ internal inline fn Search.note_endings<N: Notes>(
 // Returns every family that can come last in a best network on this set, in the order that breaks
 // ties. Later fields are first, so that earlier ones tend to be the parents, and a field's families
 // are in the order of its candidates. There can be thousands, so a pass over many sets should use
-// `note_endings`.
+// `sum_up_endings`.
 internal fn Search.best_endings(self, set: FieldSet) -> List<Family> {
   claim every family in result {
     is_candidate(family, @candidates)
@@ -281,20 +281,20 @@ pub spec fn Search.is_ending(self, set: FieldSet, family: Family) -> Bool {
     }
 }
 
-// There's a note just if the child can come last in a best network on this set. It has just the
-// marks of the parents that the child can then have.
-pub spec fn Search.are_endings<N: Notes>(
+// There's a summary just if the child can come last in a best network on this set. It tells just
+// the facts that are true of parents that the child can then have.
+pub spec fn Search.are_endings<S: Summarizer>(
   self,
-  joined: N.Note?,
+  joined: S.Summary?,
   set: FieldSet,
   child: Field,
-  notes: N,
+  summarizer: S,
 ) -> Bool {
-  note = joined
+  summary = joined
     else return every parents: FieldSet { not @is_ending(set, Family { child, parents }) }
-  (any parents: FieldSet { @is_ending(set, Family { child, parents }) }) and every mark: Int {
-    N.has_mark(note, mark) == any parents: FieldSet {
-      @is_ending(set, Family { child, parents }) and notes.gives_mark(parents, mark)
+  (any parents: FieldSet { @is_ending(set, Family { child, parents }) }) and every fact: Int {
+    S.tells(summary, fact) == any parents: FieldSet {
+      @is_ending(set, Family { child, parents }) and summarizer.is_true_of(parents, fact)
     }
   }
 }

@@ -6,7 +6,7 @@
 
 part proofs/completing, proofs/surrounding
 
-import ./best_gain { BestGains, NoNotes, impossible }
+import ./best_gain { BestGains, NoSummary, impossible }
 import ./candidates { Candidate, is_ranked }
 import ./field_set { Field, FieldCount, FieldSet }
 import ./score { Score }
@@ -23,7 +23,7 @@ pub fn Completions.run(search: Search) -> Completions {
   claim result.search == search
 
   field_count = search.candidates.size
-  var best_gains = search.candidates.map(own => BestGains.new(own, NoNotes {}, field_count))
+  var best_gains = search.candidates.map(own => BestGains.new(own, NoSummary {}, field_count))
   var gains = List.filled(search.totals.size, impossible)
   gains[gains.size - 1] = 0
   for bits in reverse 0..gains.size - 1 {
@@ -43,7 +43,7 @@ pub fn Completions.run(search: Search) -> Completions {
 // Works out a set's completion from those of its supersets.
 inline fn best_completion(
   candidates: [List<Candidate>],
-  edit best_gains: [BestGains<NoNotes>],
+  edit best_gains: [BestGains<NoSummary>],
   gains: [Score],
   set: FieldSet,
 ) -> Score {

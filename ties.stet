@@ -1,6 +1,6 @@
 // Sums up a field's candidates that tie within a set, however many of them there are.
 
-import ./best_gain { BestGains, Notes, impossible, is_note_of }
+import ./best_gain { BestGains, Summarizer, impossible, is_summary_of }
 import ./candidates { Candidate, is_ranked }
 import ./field_set { FieldCount, FieldSet }
 import ./score { Score }
@@ -8,51 +8,51 @@ import ./score { Score }
 // Most ties are between a few candidates, and a walk through those is quickest. But thousands can
 // tie in every set. So once the walks have taken as many steps as filling the table would, the
 // table answers for the rest of its block of sets. Ask in order, up or down.
-pub type Ties<N: Notes> {
-  pub readonly table: BestGains<N>,
+pub type Ties<S: Summarizer> {
+  pub readonly table: BestGains<S>,
   // The steps that the walks may still take in the table's block.
   steps_left: Int,
 }
   claim is_ranked(@table.candidates)
 
-internal fn Ties.new(candidates: [Candidate], notes: N, field_count: FieldCount) -> Ties<N> {
+internal fn Ties.new(candidates: [Candidate], summarizer: S, field_count: FieldCount) -> Ties<S> {
   proved require is_ranked(candidates)
-  claim result.is_for(candidates, notes)
+  claim result.is_for(candidates, summarizer)
 
-  table = BestGains.new(candidates, notes, field_count)
+  table = BestGains.new(candidates, summarizer, field_count)
   Ties { steps_left: table.steps_to_fill(), table }
 }
 
-// Joins the notes of the candidates within the set that have this gain, if there are any. No
-// candidate within the set may gain more.
-internal inline fn Ties.within(edit self, set: FieldSet, gain: Score) -> N.Note? {
+// Sums up the candidates within the set that have this gain, if there are any. No candidate within
+// the set may gain more.
+internal inline fn Ties.within(edit self, set: FieldSet, gain: Score) -> S.Summary? {
   spec candidates = (old @table).candidates
-  spec notes = (old @table).notes
+  spec summarizer = (old @table).summarizer
 
   proved require every one in candidates { not one.parents.is_within(set) or one.gain <= gain }
-  claim @is_for(candidates, notes)
-  claim sums_up(result, gain, candidates, notes, set)
+  claim @is_for(candidates, summarizer)
+  claim sums_up(result, gain, candidates, summarizer, set)
 
   if @table.move_to(set) { @steps_left = @table.steps_to_fill() }
   if @steps_left < 0 {
     best = @table.within(set)
-    return if best.gain == gain and gain != impossible { best.note } else { none }
+    return if best.gain == gain and gain != impossible { best.summary } else { none }
   }
 
   tied = with_gain(@table.candidates, gain)
   @steps_left -= tied.size
-  walk(tied, @table.notes, set)
+  walk(tied, @table.summarizer, set)
 }
 
-// Joins the notes of the candidates that are within the set, if there are any.
-inline fn walk<N: Notes>(tied: [Candidate], notes: N, set: FieldSet) -> N.Note? {
-  claim is_joined(result, tied, notes, set)
+// Sums up the candidates that are within the set, if there are any.
+inline fn walk<S: Summarizer>(tied: [Candidate], summarizer: S, set: FieldSet) -> S.Summary? {
+  claim is_joined(result, tied, summarizer, set)
 
-  var joined: N.Note? = none
+  var joined: S.Summary? = none
   for one in tied {
     if one.parents.is_within(set) {
-      note = notes.of(one.parents)
-      joined = N.join(note, joined else note)
+      summary = summarizer.of(one.parents)
+      joined = S.join(summary, joined else summary)
     }
   }
 
@@ -69,31 +69,36 @@ internal fn with_gain(own: [Candidate], gain: Score) -> [Candidate] {
   rest[..rest.partition_point(one => one.gain == gain)]
 }
 
-pub spec fn Ties.is_for(self, candidates: [Candidate], notes: N) -> Bool {
-  @table.candidates == candidates and identical(@table.notes, notes)
+pub spec fn Ties.is_for(self, candidates: [Candidate], summarizer: S) -> Bool {
+  @table.candidates == candidates and identical(@table.summarizer, summarizer)
 }
 
-// There's a note just if some candidate within the set has this gain, and it's that of all such.
-pub spec fn sums_up<N: Notes>(
-  joined: N.Note?,
+// There's a summary just if some candidate within the set has this gain, and it's that of all such.
+pub spec fn sums_up<S: Summarizer>(
+  joined: S.Summary?,
   gain: Int,
   candidates: [Candidate],
-  notes: N,
+  summarizer: S,
   set: FieldSet,
 ) -> Bool {
-  if joined is some(note) {
-    is_note_of(note, gain, candidates, notes, set)
+  if joined is some(summary) {
+    is_summary_of(summary, gain, candidates, summarizer, set)
       and any one in candidates { one.parents.is_within(set) and one.gain == gain }
   } else {
     every one in candidates { not one.parents.is_within(set) or one.gain != gain }
   }
 }
 
-spec fn is_joined<N: Notes>(joined: N.Note?, tied: [Candidate], notes: N, set: FieldSet) -> Bool {
-  note = joined else return every one in tied { not one.parents.is_within(set) }
-  (any one in tied { one.parents.is_within(set) }) and every mark: Int {
-    N.has_mark(note, mark) == any one in tied {
-      one.parents.is_within(set) and notes.gives_mark(one.parents, mark)
+spec fn is_joined<S: Summarizer>(
+  joined: S.Summary?,
+  tied: [Candidate],
+  summarizer: S,
+  set: FieldSet,
+) -> Bool {
+  summary = joined else return every one in tied { not one.parents.is_within(set) }
+  (any one in tied { one.parents.is_within(set) }) and every fact: Int {
+    S.tells(summary, fact) == any one in tied {
+      one.parents.is_within(set) and summarizer.is_true_of(one.parents, fact)
     }
   }
 }

@@ -72,7 +72,7 @@ proof fn child_gives_floor(
 
   prove every parents: FieldSet {
     if search.is_ending(set, Family { child, parents }) {
-      Wish.has_mark(last, wishes[child].opposed_among(parents))
+      Wish.tells(last, wishes[child].opposed_among(parents))
     }
   }
 }

@@ -2,30 +2,32 @@
 
 part of best_gain
 
-spec fn is_table<N: Notes>(
-  bests: [Best<N>],
+spec fn is_table<S: Summarizer>(
+  bests: [Best<S>],
   candidates: [Candidate],
-  notes: N,
+  summarizer: S,
   low: FieldSet,
   high: FieldSet,
 ) -> Bool {
   bests.size == Int(low.bits) + 1 and every set: FieldSet {
-    if set.without(low) == high { bests[set.among(low).bits].is_of(candidates, notes, set) }
+    if set.without(low) == high {
+      bests[set.among(low).bits].is_of(candidates, summarizer, set)
+    }
   }
 }
 
-spec fn Best.joins(self, a: Best<N>, b: Best<N>) -> Bool {
-  @gain == max(a.gain, b.gain) and every mark: Int {
-    N.has_mark(@note, mark)
-      == ((a.gain == @gain and N.has_mark(a.note, mark))
-        or (b.gain == @gain and N.has_mark(b.note, mark)))
+spec fn Best.joins(self, a: Best<S>, b: Best<S>) -> Bool {
+  @gain == max(a.gain, b.gain) and every fact: Int {
+    S.tells(@summary, fact)
+      == ((a.gain == @gain and S.tells(a.summary, fact))
+        or (b.gain == @gain and S.tells(b.summary, fact)))
   }
 }
 
-// The candidate gains less, or else as much, and then its marks are there.
-spec fn Best.allows_for(self, one: Candidate, notes: N) -> Bool {
-  one.gain <= @gain and every mark: Int {
-    if one.gain == @gain and notes.gives_mark(one.parents, mark) { N.has_mark(@note, mark) }
+// The candidate gains less, or else as much, and then the summary tells its facts.
+spec fn Best.allows_for(self, one: Candidate, summarizer: S) -> Bool {
+  one.gain <= @gain and every fact: Int {
+    if one.gain == @gain and summarizer.is_true_of(one.parents, fact) { S.tells(@summary, fact) }
   }
 }
 
@@ -33,61 +35,63 @@ spec fn fits(one: Candidate, low: FieldSet, high: FieldSet, set: FieldSet) -> Bo
   one.parents.without(low).is_within(high) and one.parents.among(low).is_within(set)
 }
 
-// The gain and each of the marks come from a candidate that fits.
+// The gain and each of the facts come from a candidate that fits.
 spec fn Best.is_attained(
   self,
   candidates: [Candidate],
-  notes: N,
+  summarizer: S,
   low: FieldSet,
   high: FieldSet,
   set: FieldSet,
 ) -> Bool {
   @gain == impossible
     or ((any one in candidates { fits(one, low, high, set) and one.gain == @gain })
-      and every mark: Int {
-        if N.has_mark(@note, mark) {
+      and every fact: Int {
+        if S.tells(@summary, fact) {
           any one in candidates {
-            fits(one, low, high, set) and one.gain == @gain and notes.gives_mark(one.parents, mark)
+            fits(one, low, high, set)
+              and one.gain == @gain
+              and summarizer.is_true_of(one.parents, fact)
           }
         }
       })
 }
 
-spec fn are_attained<N: Notes>(
-  bests: [Best<N>],
+spec fn are_attained<S: Summarizer>(
+  bests: [Best<S>],
   candidates: [Candidate],
-  notes: N,
+  summarizer: S,
   low: FieldSet,
   high: FieldSet,
 ) -> Bool {
   every set: FieldSet {
     if set.bits < bests.size {
-      bests[set.bits].is_attained(candidates, notes, low, high, set)
+      bests[set.bits].is_attained(candidates, summarizer, low, high, set)
     }
   }
 }
 
 // Each candidate that may be used is allowed for at its own set.
-spec fn are_placed<N: Notes>(
-  bests: [Best<N>],
+spec fn are_placed<S: Summarizer>(
+  bests: [Best<S>],
   candidates: [Candidate],
-  notes: N,
+  summarizer: S,
   low: FieldSet,
   high: FieldSet,
 ) -> Bool {
   bests.size == Int(low.bits) + 1 and every one in candidates {
     if one.parents.without(low).is_within(high) {
-      bests[one.parents.among(low).bits].allows_for(one, notes)
+      bests[one.parents.among(low).bits].allows_for(one, summarizer)
     }
   }
 }
 
 // The set's entry allows for each candidate that fits it and only does without fields below
 // `count`.
-spec fn has_spread<N: Notes>(
-  bests: [Best<N>],
+spec fn has_spread<S: Summarizer>(
+  bests: [Best<S>],
   candidates: [Candidate],
-  notes: N,
+  summarizer: S,
   low: FieldSet,
   high: FieldSet,
   set: FieldSet,
@@ -97,20 +101,20 @@ spec fn has_spread<N: Notes>(
     if set.is_within(low)
         and fits(one, low, high, set)
         and set.without(one.parents).is_below(count) {
-      set.bits < bests.size and bests[set.bits].allows_for(one, notes)
+      set.bits < bests.size and bests[set.bits].allows_for(one, summarizer)
     }
   }
 }
 
-proof fn spreading_starts<N: Notes>(
-  bests: [Best<N>],
+proof fn spreading_starts<S: Summarizer>(
+  bests: [Best<S>],
   candidates: [Candidate],
-  notes: N,
+  summarizer: S,
   low: FieldSet,
   high: FieldSet,
 ) {
-  require are_placed(bests, candidates, notes, low, high)
-  claim every set: FieldSet { has_spread(bests, candidates, notes, low, high, set, 0) }
+  require are_placed(bests, candidates, summarizer, low, high)
+  claim every set: FieldSet { has_spread(bests, candidates, summarizer, low, high, set, 0) }
 
   prove every set: FieldSet {
     every one in candidates {
@@ -125,11 +129,11 @@ proof fn spreading_starts<N: Notes>(
   }
 }
 
-proof fn entry_is_spread<N: Notes>(
-  before: [Best<N>],
-  after: [Best<N>],
+proof fn entry_is_spread<S: Summarizer>(
+  before: [Best<S>],
+  after: [Best<S>],
   candidates: [Candidate],
-  notes: N,
+  summarizer: S,
   low: FieldSet,
   high: FieldSet,
   set: FieldSet,
@@ -143,30 +147,32 @@ proof fn entry_is_spread<N: Notes>(
     identical(after[set.bits], before[set.bits])
   }
 
-  require are_attained(before, candidates, notes, low, high)
-  require has_spread(before, candidates, notes, low, high, set, field)
-  require has_spread(before, candidates, notes, low, high, set.minus(field), field)
+  require are_attained(before, candidates, summarizer, low, high)
+  require has_spread(before, candidates, summarizer, low, high, set, field)
+  require has_spread(before, candidates, summarizer, low, high, set.minus(field), field)
 
-  claim are_attained(after, candidates, notes, low, high)
-  claim has_spread(after, candidates, notes, low, high, set, field + 1)
+  claim are_attained(after, candidates, summarizer, low, high)
+  claim has_spread(after, candidates, summarizer, low, high, set, field + 1)
 }
 
-proof fn spreading_ends<N: Notes>(
-  bests: [Best<N>],
+proof fn spreading_ends<S: Summarizer>(
+  bests: [Best<S>],
   candidates: [Candidate],
-  notes: N,
+  summarizer: S,
   low: FieldSet,
   high: FieldSet,
 ) {
-  require bests.size == Int(low.bits) + 1, are_attained(bests, candidates, notes, low, high)
+  require bests.size == Int(low.bits) + 1, are_attained(bests, candidates, summarizer, low, high)
   require every set: FieldSet {
-    has_spread(bests, candidates, notes, low, high, set, field_set.capacity)
+    has_spread(bests, candidates, summarizer, low, high, set, field_set.capacity)
   }
 
-  claim is_table(bests, candidates, notes, low, high)
+  claim is_table(bests, candidates, summarizer, low, high)
 
   prove every set: FieldSet {
-    if set.without(low) == high { bests[set.among(low).bits].is_of(candidates, notes, set) }
+    if set.without(low) == high {
+      bests[set.among(low).bits].is_of(candidates, summarizer, set)
+    }
   } by {
     prove every one in candidates {
       if set.without(low) == high {

@@ -4,7 +4,7 @@ part of search
 
 spec fn total_in(totals: [Score], set: FieldSet) -> Int { totals.get(set.bits) else impossible }
 
-pub spec fn are_for(gains: [BestGains<NoNotes>], candidates: [List<Candidate>]) -> Bool {
+pub spec fn are_for(gains: [BestGains<NoSummary>], candidates: [List<Candidate>]) -> Bool {
   gains.size == candidates.size
     and every field, own in gains { own.candidates == candidates[field] }
 }
