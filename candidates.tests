@@ -46,7 +46,7 @@ test "required parents are offered even if their penalty overflows" {
 test "a copy of a field gains its whole entropy, less the penalty" {
   rows: List<List<Text>> = [["x", "x", "p"], ["y", "y", "p"], ["x", "x", "q"], ["y", "y", "q"]]
   records = Records.of(["a", "b", "c"], rows)
-  rules = Settings { max_parents: 2 }.parent_rules(records.fields)
+  rules = Settings { max_parents: 2 }.validate(records.fields)
   gain = 4 * score.ln(2) - score.one
   expect for_each_field(records.columns(), rules, score.one) == [
     [candidate(0b010, gain), candidate(0, 0)].list(),
@@ -67,7 +67,7 @@ fn xor_records() -> Records {
 // other.
 test "once a parent is required, a set that was never offered can be the best" {
   records = xor_records()
-  rules = Settings { max_parents: 2 }.parent_rules(records.fields)
+  rules = Settings { max_parents: 2 }.validate(records.fields)
   expect for_each_field(records.columns(), rules, score.one)[2] == [candidate(0, 0)]
 
   additions = Additions.measure(records.columns(), rules, score.one)
@@ -80,7 +80,7 @@ test "once a parent is required, a set that was never offered can be the best" {
 test "a parent that's required already, or never changes, adds no penalty" {
   records = xor_records()
   settings = Settings { max_parents: 2, required: [Link { from: "a", to: "c" }] }
-  additions = Additions.measure(records.columns(), settings.parent_rules(records.fields), score.one)
+  additions = Additions.measure(records.columns(), settings.validate(records.fields), score.one)
   expect additions.extra_penalty(2, each(0, 3)) == 0
   expect additions.extra_fit(2, 1) == 4 * score.ln(2)
   expect additions.extra_penalty(2, 1) == 2 * score.one
@@ -91,7 +91,7 @@ test "there are no options with a parent that's forbidden or one too many" {
   rules = each(
     Settings { max_parents: 2, forbidden: [Link { from: "a", to: "c" }] },
     Settings { max_parents: 1, required: [Link { from: "b", to: "c" }] },
-  ).parent_rules(records.fields)
+  ).validate(records.fields)
 
   expect Additions.measure(records.columns(), rules, score.one).options(2, 0) == []
 }

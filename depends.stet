@@ -7,7 +7,7 @@ part report
 part verdict
 part proofs/best
 part proofs/choosing
-part proofs/harm
+part proofs/consequences
 part proofs/naming
 part proofs/placing
 part proofs/preferring
@@ -181,7 +181,7 @@ fn Study.run(records: Records, settings: Settings) -> Study fails Problem {
   claim if succeeds { result.has_chosen() }
   claim if succeeds and logs_rise_to(records.size) { question.is_closest(result.families) }
 
-  rules = settings.parent_rules(records.fields)
+  rules = settings.validate(records.fields)
   if records.size == 0 { fail :no_records }
   price = settings.penalty.price(records.size) else fail :invalid_penalty
 

@@ -151,7 +151,7 @@ fn cost(
     forbidden: settings.forbidden + forbidden,
   }
 
-  _ = stricter.parent_rules(fields) catch problem { return :ruled_out(problem) }
+  _ = stricter.validate(fields) catch problem { return :ruled_out(problem) }
   panic("settings that no network can follow are refused")
 }
 

@@ -28,15 +28,15 @@ internal fn Search.run(take candidates: List<List<Candidate>>) -> Search {
   proved require every own in candidates { is_ranked(own) }
   claim result.candidates == candidates
 
-  var gains = candidates.map(own => BestGains.new(own, NoSummary {}, candidates.size))
+  var best_gains = candidates.map(own => BestGains.new(own, NoSummary {}, candidates.size))
   var totals = List.filled(1 << candidates.size, impossible)
   totals[0] = 0
   for bits in 1..totals.size {
     // A set's subsets have lower indexes, so their totals are known by now.
-    invariant is_solved(candidates, totals, bits) and are_for(gains, candidates)
+    invariant is_solved(candidates, totals, bits) and are_for(best_gains, candidates)
 
     spec before = totals
-    totals[bits] = best_total(candidates, edit gains, totals, FieldSet { bits: u32(bits) })
+    totals[bits] = best_total(candidates, edit best_gains, totals, FieldSet { bits: u32(bits) })
     proof one_more_is_solved(candidates, before, totals, bits)
   }
 
@@ -46,13 +46,13 @@ internal fn Search.run(take candidates: List<List<Candidate>>) -> Search {
 // Works out a set's total from those of its subsets.
 inline fn best_total(
   candidates: [List<Candidate>],
-  edit gains: [BestGains<NoSummary>],
+  edit best_gains: [BestGains<NoSummary>],
   totals: [Score],
   set: FieldSet,
 ) -> Score {
   proved require every own in candidates { is_ranked(own) }
-  proved require candidates.size <= field_set.capacity and are_for(gains, candidates)
-  claim are_for(gains, candidates)
+  proved require candidates.size <= field_set.capacity and are_for(best_gains, candidates)
+  claim are_for(best_gains, candidates)
   claim is_unbeaten(result, candidates, totals, set, candidates.size)
   claim is_attained(result, candidates, totals, set)
 
@@ -62,7 +62,7 @@ inline fn best_total(
     others = set.minus(last)
     before = totals[others.bits]
     if before == impossible { continue }
-    gain = gains[last].within(others).gain
+    gain = best_gains[last].within(others).gain
     if gain != impossible { best = max(best, before + gain) }
   }
 

@@ -73,8 +73,9 @@ pub fn ParentRule.also_requiring(self, parent: Field) -> ParentRule? {
   if @allows(required) { ParentRule { ..self, required } } else { none }
 }
 
-// Returns a rule for each field. It fails unless some network can keep them all.
-internal fn Settings.parent_rules(self, fields: [Text]) -> List<ParentRule> fails Problem {
+// Checks the table's width, every name, the preferences, and that some network can follow the rest.
+// It fails at the first problem, and otherwise returns the rule for each field's parents.
+internal fn Settings.validate(self, fields: [Text]) -> List<ParentRule> fails Problem {
   claim if succeeds {
     result.size == fields.size and fields.size <= field_set.capacity
   }

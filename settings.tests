@@ -10,7 +10,7 @@ test "a rule holds a field's links and its limit" {
     parent_limits: Map.of_pairs([("a", 0), ("b", 3)]),
     required: [link("a", "c"), link("a", "c")],
     forbidden: [link("b", "c"), link("d", "d")],
-  }.parent_rules(fields)
+  }.validate(fields)
 
   expect rules.map(rule => Int(rule.limit)) == [0, 3, 2, 2]
   expect rules[2].required.members() == [0] and rules[2].permitted.members() == [0, 3]
@@ -26,45 +26,45 @@ test "a misspelled field is refused wherever it's named" {
     Settings { max_parents: 1, parent_limits: Map.of_pairs([("x", 1)]) },
   )
 
-  expect settings.parent_rules(fields) fails :unknown_field("x")
+  expect settings.validate(fields) fails :unknown_field("x")
 }
 
 test "a link can't be both required and forbidden" {
   settings = Settings { ..requiring([link("a", "b")]), forbidden: [link("b", "a"), link("a", "b")] }
-  expect settings.parent_rules(fields) fails :required_and_forbidden(Link { from: "a", to: "b" })
+  expect settings.validate(fields) fails :required_and_forbidden(Link { from: "a", to: "b" })
 }
 
 test "a pair can't be preferred both ways, whatever else is said of it" {
   preferred: List<Link> = [link("c", "c"), link("b", "a"), link("c", "d"), link("a", "b")]
   settings = Settings { ..requiring(each([], [link("a", "b")])), preferred }
-  expect settings.parent_rules(fields) fails :preferred_both_ways(Link { from: "b", to: "a" })
+  expect settings.validate(fields) fails :preferred_both_ways(Link { from: "b", to: "a" })
 }
 
 test "preferences rule nothing out, even if they repeat, form a cycle or oppose an instruction" {
   settings = Settings { ..requiring([link("b", "a")]), forbidden: [link("b", "c")] }
   cycle: List<Link> = [link("a", "b"), link("b", "c"), link("c", "a"), link("d", "d")]
-  expect Settings { ..settings, preferred: cycle + cycle }.parent_rules(fields)
-    == settings.parent_rules(fields)
+  expect Settings { ..settings, preferred: cycle + cycle }.validate(fields)
+    == settings.validate(fields)
 }
 
 test "required parents count toward the limit" {
   settings = requiring([link("a", "d"), link("b", "d"), link("c", "d")])
-  expect settings.parent_rules(fields) fails :too_many_required("d")
+  expect settings.validate(fields) fails :too_many_required("d")
 }
 
 test "a cycle of required links is named, without the fields that only follow it" {
   settings = requiring([link("b", "a"), link("b", "c"), link("c", "d"), link("d", "b")])
-  expect settings.parent_rules(fields) fails :required_cycle(["c", "d", "b"])
-  expect requiring([link("c", "c")]).parent_rules(fields) fails :required_cycle(["c"])
+  expect settings.validate(fields) fails :required_cycle(["c", "d", "b"])
+  expect requiring([link("c", "c")]).validate(fields) fails :required_cycle(["c"])
 }
 
 test "a chain through every field is no cycle" {
-  expect requiring([link("d", "c"), link("c", "b"), link("b", "a")]).parent_rules(fields) succeeds
+  expect requiring([link("d", "c"), link("c", "b"), link("b", "a")]).validate(fields) succeeds
 }
 
 test "a table that's wider than max_fields is refused" {
-  expect Settings { max_parents: 1, max_fields: 4 }.parent_rules(fields) succeeds
-  expect Settings { max_parents: 1, max_fields: 3 }.parent_rules(fields) fails :too_many_fields(4)
+  expect Settings { max_parents: 1, max_fields: 4 }.validate(fields) succeeds
+  expect Settings { max_parents: 1, max_fields: 3 }.validate(fields) fails :too_many_fields(4)
 }
 
 test "each problem says what's wrong" {

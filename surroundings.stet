@@ -15,48 +15,48 @@ import ./search { Search, are_for }
 pub type Completions {
   pub readonly search: read Search,
   // For each set of fields, the best total gain of the other fields when they all come after it.
-  gains: List<Score>,
+  totals_after: List<Score>,
 }
-  claim is_completed(@search.candidates, @gains, 0)
+  claim is_completed(@search.candidates, @totals_after, 0)
 
 pub fn Completions.run(search: Search) -> Completions {
   claim result.search == search
 
   field_count = search.candidates.size
   var best_gains = search.candidates.map(own => BestGains.new(own, NoSummary {}, field_count))
-  var gains = List.filled(search.totals.size, impossible)
-  gains[gains.size - 1] = 0
-  for bits in reverse 0..gains.size - 1 {
+  var totals_after = List.filled(search.totals.size, impossible)
+  totals_after[totals_after.size - 1] = 0
+  for bits in reverse 0..totals_after.size - 1 {
     // A set's supersets have higher indexes, so their completions are known by now.
-    invariant is_completed(search.candidates, gains, bits)
+    invariant is_completed(search.candidates, totals_after, bits)
       and are_for(best_gains, search.candidates)
 
-    spec before = gains
-    gains[bits] =
-      best_completion(search.candidates, edit best_gains, gains, FieldSet { bits: u32(bits) })
-    proof one_more_is_completed(search.candidates, before, gains, bits)
+    spec before = totals_after
+    set = FieldSet { bits: u32(bits) }
+    totals_after[bits] = best_completion(search.candidates, edit best_gains, totals_after, set)
+    proof one_more_is_completed(search.candidates, before, totals_after, bits)
   }
 
-  Completions { search, gains }
+  Completions { search, totals_after }
 }
 
 // Works out a set's completion from those of its supersets.
 inline fn best_completion(
   candidates: [List<Candidate>],
   edit best_gains: [BestGains<NoSummary>],
-  gains: [Score],
+  totals_after: [Score],
   set: FieldSet,
 ) -> Score {
   proved require every own in candidates { is_ranked(own) }
   proved require candidates.size <= field_set.capacity and are_for(best_gains, candidates)
   claim are_for(best_gains, candidates)
-  claim is_unbeaten(result, candidates, gains, set)
-  claim is_attained(result, candidates, gains, set)
+  claim is_unbeaten(result, candidates, totals_after, set)
+  claim is_attained(result, candidates, totals_after, set)
 
   var best = impossible
   for next in 0..candidates.size {
     if set.has(next) { continue }
-    after = gains[set.plus(next).bits]
+    after = totals_after[set.plus(next).bits]
     if after == impossible { continue }
     gain = best_gains[next].within(set).gain
     if gain != impossible { best = max(best, gain + after) }
@@ -77,7 +77,7 @@ pub type Surroundings {
 pub fn Completions.around(self, child: Field) -> Surroundings {
   claim result.completions == self and result.child == child
 
-  var totals = List.filled(@gains.size, impossible)
+  var totals = List.filled(@totals_after.size, impossible)
   for bits in reverse 0..totals.size {
     // A set's supersets have higher indexes, so they've passed their totals down by now.
     invariant @is_passed_down(child, totals, bits)
@@ -111,7 +111,7 @@ inline fn Completions.total_around(self, set: FieldSet, child: Field) -> Score {
   proved require not set.has(child)
   claim result == @around_total(set, child)
 
-  (before, after) = (@search.totals[set.bits], @gains[set.plus(child).bits])
+  (before, after) = (@search.totals[set.bits], @totals_after[set.plus(child).bits])
   if before == impossible or after == impossible { impossible } else { before + after }
 }
 
@@ -136,11 +136,11 @@ internal fn Surroundings.best_total(self, options: [Candidate], after: Field) ->
 }
 
 // The best total gain of the fields that come after the set, or -1 if they can't.
-pub spec fn Completions.gain(self, set: FieldSet) -> Int { entry(@gains, set) }
+pub spec fn Completions.total_after(self, set: FieldSet) -> Int { entry(@totals_after, set) }
 
 // What all but the child gain when just this set comes before it, or -1 if it can't.
 pub spec fn Completions.around_total(self, set: FieldSet, child: Field) -> Int {
-  (before, after) = (@search.total(set), @gain(set.plus(child)))
+  (before, after) = (@search.total(set), @total_after(set.plus(child)))
   if set.has(child) or before == impossible or after == impossible {
     impossible
   } else {

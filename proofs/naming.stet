@@ -82,3 +82,15 @@ proof fn needs_agree(rules: [ParentRule], question: Question, family: Family) {
       == rules[family.child].allows(fewer)
   }
 }
+
+spec fn has_tables_for(network: Network, families: [Family], fields: [Text]) -> Bool {
+  network.tables.size == families.size
+    and every at, counts in network.tables { is_named_for(counts, families[at], fields) }
+}
+
+proof fn links_are_named(network: Network, families: [Family], fields: [Text]) {
+  require has_tables_for(network, families, fields)
+  claim every link: Link {
+    network.has_link(link.from, link.to) == has_named_link(families, fields, link.from, link.to)
+  }
+}

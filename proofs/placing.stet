@@ -149,11 +149,11 @@ proof fn placed_rival_is_matched(
 ) {
   require placing.was_tried(completions, rules, question, options, total),
     logs_rise_to(question.records.size)
-  require set.is_within(field_set.first(rules.size)), completions.gain(set) >= 0
+  require set.is_within(field_set.first(rules.size)), completions.total_after(set) >= 0
   require is_network_on(rival, set), placing.is_in(rival)
   require every family in rival { question.allows_family(family) }
   claim total >= 0
-  claim question.score(rival) + completions.gain(set)
+  claim question.score(rival) + completions.total_after(set)
     <= baseline(set, rules, question) + placing.head_start(rules, question) + total
 
   if rival.last() is some(last) {
@@ -201,12 +201,12 @@ proof fn next_family_is_matched(
   require set.is_within(field_set.first(rules.size)), question.allows_family(next)
   require not set.has(next.child), next.parents.is_within(set)
 
-  spec after = completions.gain(set.plus(next.child))
+  spec after = completions.total_after(set.plus(next.child))
   spec gain = candidates.gain(next.child, next.parents, rules[next.child], question.scoring())
 
   require after >= 0
 
-  claim completions.gain(set) >= 0 and gain + after <= completions.gain(set)
+  claim completions.total_after(set) >= 0 and gain + after <= completions.total_after(set)
 
   rule_agrees(rules, question, next)
   if completions.search.candidates[next.child].first_where(
@@ -234,7 +234,7 @@ proof fn placed_family_is_matched(
   require family.parents.is_within(set), set.has(placing.other), not set.has(family.child)
 
   spec before = completions.search.total(set)
-  spec after = completions.gain(set.plus(family.child))
+  spec after = completions.total_after(set.plus(family.child))
   spec gain = candidates.gain(family.child, family.parents, rules[family.child], question.scoring())
 
   require before >= 0, after >= 0
@@ -330,7 +330,7 @@ proof fn network_is_completed(
   early: [Family],
   set: FieldSet,
 ) {
-  require is_search_for(completions.search, rules, question), completions.gain(set) >= 0
+  require is_search_for(completions.search, rules, question), completions.total_after(set) >= 0
   require is_network_on(early, set), placing.is_in(early), early.size <= set.bits
   require every family in early { question.allows_family(family) }
 
@@ -338,7 +338,7 @@ proof fn network_is_completed(
   spec top = question.score(early)
     - baseline(set, rules, question)
     + baseline(all, rules, question)
-    + completions.gain(set)
+    + completions.total_after(set)
 
   claim placing.can_score(top, question)
 

@@ -4,7 +4,7 @@ part of surroundings
 
 // The sets from `start` up have had their turn.
 spec fn Completions.is_passed_down(self, child: Field, totals: [Score], start: Int) -> Bool {
-  totals.size == @gains.size
+  totals.size == @totals_after.size
     and (every set: FieldSet {
       entry(totals, set) >= impossible
         and (entry(totals, set) == impossible or @comes_from_above(entry(totals, set), set, child))

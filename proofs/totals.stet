@@ -4,9 +4,9 @@ part of search
 
 spec fn total_in(totals: [Score], set: FieldSet) -> Int { totals.get(set.bits) else impossible }
 
-pub spec fn are_for(gains: [BestGains<NoSummary>], candidates: [List<Candidate>]) -> Bool {
-  gains.size == candidates.size
-    and every field, own in gains { own.candidates == candidates[field] }
+pub spec fn are_for(best_gains: [BestGains<NoSummary>], candidates: [List<Candidate>]) -> Bool {
+  best_gains.size == candidates.size
+    and every field, own in best_gains { own.candidates == candidates[field] }
 }
 
 // The set's other fields have a network, and they include these parents.

@@ -1,4 +1,6 @@
-// Some consequences of the definitions in question.stet, which a slip in those would break.
+// Draws plain consequences from the definitions in question.stet, which a slip in those would
+// break: each optional link pays, prior knowledge settles a link, the network's own choices cost
+// nothing, and a lone preference is never opposed.
 
 part of depends
 
@@ -52,11 +54,6 @@ proof fn knowledge_settles(question: Question) {
   }
 }
 
-spec fn has_tables_for(network: Network, families: [Family], fields: [Text]) -> Bool {
-  network.tables.size == families.size
-    and every at, counts in network.tables { is_named_for(counts, families[at], fields) }
-}
-
 proof fn own_choice_is_free(
   question: Question,
   network: Network,
@@ -93,13 +90,6 @@ proof fn best_choice_is_free(question: Question, found: List<Family>, choice: Ch
   claim if choice.is_made_by(found) { reports_no_loss(cost) }
 
   if cost is :loss(amount) and choice.is_made_by(found) { unfold choice.costs(amount, question) }
-}
-
-proof fn links_are_named(network: Network, families: [Family], fields: [Text]) {
-  require has_tables_for(network, families, fields)
-  claim every link: Link {
-    network.has_link(link.from, link.to) == has_named_link(families, fields, link.from, link.to)
-  }
 }
 
 // If a lone preference is opposed, the right answer that reverses that link has none opposed.
