@@ -15,6 +15,7 @@ part proofs/unsettled
 
 import ./best_gain { impossible }
 import ./candidates { Additions, Candidate }
+import ./count_table
 import ./exact { logs_rise_to }
 import ./field_set { Field, FieldSet }
 import ./likelihood { Family, Likelihoods }
@@ -30,10 +31,10 @@ import ./surroundings { Completions, Surroundings }
 pub type Records = records.Records
 pub type RecordsError = records.RecordsError
 pub type WrongSize = records.WrongSize
-pub type CountTable = records.CountTable
-pub type Cell = records.Cell
-pub type CountError = records.CountError
-pub type NotAParent = records.NotAParent
+pub type CountTable = count_table.CountTable
+pub type Cell = count_table.Cell
+pub type CountError = count_table.CountError
+pub type NotAParent = count_table.NotAParent
 
 pub type Settings = settings.Settings
 pub type Link = settings.Link
@@ -210,14 +211,14 @@ fn count_tables(records: Records, families: [Family]) -> List<CountTable> {
   claim every counts in result { counts.cells.sum(cell => cell.count) == records.size }
   claim if search.is_arranged(families) { is_parents_first(result) }
 
-  families.map(family => count_table(records, family))
+  families.map(family => table_for(records, family))
 }
 
-fn count_table(records: Records, family: Family) -> CountTable {
+fn table_for(records: Records, family: Family) -> CountTable {
   claim is_named_for(result, family, records.fields)
   claim result.cells.sum(cell => cell.count) == records.size
 
-  records.count_table(family.child, family.parents.members())
+  CountTable.of(records, family.child, family.parents.members())
 }
 
 fn unsettled_links(fields: [Text], families: [Family], possible_parents: [FieldSet]) -> List<Link> {

@@ -1,10 +1,11 @@
 // What `learn` is asked, and what makes an answer right. Like exact.stet, this is only for claims.
 // A network is a list of families here, so that a claim can speak of those that weren't returned.
 
+import ./count_table { CountTable }
 import ./exact { Scoring }
 import ./field_set { FieldSet }
 import ./likelihood { Family }
-import ./records { CountTable, Records }
+import ./records { Records }
 import ./score
 import ./search { has_parent, is_arranged }
 import ./settings { Link, Settings }

@@ -1,6 +1,4 @@
-// A table of categorical records, and the count tables that are made from it.
-
-part proofs/counting
+// Stores a table of categorical records.
 
 import ./exact { Sample }
 
@@ -9,8 +7,9 @@ pub type Records {
   pub readonly fields: List<Text>,
   pub readonly size: Size,
   // For each field, its categories in the order that they were met. A code is a position here.
-  categories: List<Map<Text, ()>>,
-  counts: Map<List<u32>, Int>,
+  internal readonly categories: List<Map<Text, ()>>,
+  // Each distinct record, as the codes of its values, and the number of times that it was added.
+  internal readonly counts: Map<List<u32>, Int>,
 }
   claim @size == @counts.values().sum()
   claim every _, count in @counts { count > 0 }
@@ -36,135 +35,6 @@ pub RecordsError is Shown {
     }
   }
 }
-
-// How often each category of a field was seen with each combination of its parents' categories.
-// Combinations that were never seen have no cell. The cells are sorted by `given`, then `value`.
-// Only this module can build or change a table, so its counts are always those of some records.
-pub type CountTable {
-  pub readonly field: Text,
-  pub readonly parents: List<Text>,
-  pub readonly cells: List<Cell>,
-}
-  claim @is_well_formed()
-
-// `given` has one category for each of the table's parents, in their order.
-pub data Cell { given: List<Text>, value: Text, count: Int }
-
-pub type CountError = not_a_parent(NotAParent) | repeated_parent(Text)
-
-// `name` was given to the table of `field`, which has only these parents.
-pub data NotAParent { name: Text, field: Text, parents: List<Text> }
-
-pub CountError is Shown {
-  fn text(self) -> Text {
-    match self {
-      :not_a_parent(NotAParent { name, field, parents }) => {
-        listed = if parents.is_empty() { "no parents" } else { "only {parents.join(", ")}" }
-        "{name} isn't a parent of {field}, which has {listed}"
-      }
-      :repeated_parent(name) => "{name} is given more than once"
-    }
-  }
-}
-
-// Returns the number of records that have this value and all that's given. `given` pairs a parent's
-// name with a category, as in `[("lawn", "wet")]`, in any order. A parent that's left out may have
-// any category. It fails at the first name that isn't a parent, or else at one that's repeated.
-pub fn CountTable.count(self, value: Str, given: [(Text, Text)] = []) -> Int fails CountError {
-  claim succeeds == @can_answer(given)
-  claim if succeeds {
-    result == @cells.sum(cell => if @is_asked_for(cell, value, given) { cell.count } else { 0 })
-  }
-
-  wanted = @wanted_categories(given)
-  prove every cell in @cells {
-    cell.matches(value, wanted) == @is_asked_for(cell, value, given)
-  }
-
-  if wanted.all(category => category is not none) {
-    categories = wanted.filter_map(category => category)
-    prove categories.size == wanted.size
-      and every at, category in categories { wanted[at] == category }
-    prove every cell in @cells {
-      if cell.given.size == @parents.size {
-        (cell.given == categories and cell.value == value) == cell.matches(value, wanted)
-      }
-    }
-
-    @count_in_cell(value, categories)
-  } else {
-    @count_across_cells(value, wanted)
-  }
-}
-
-// Returns the category that's given for each parent, in the parents' order.
-fn CountTable.wanted_categories(self, given: [(Text, Text)]) -> List<Text?> fails CountError {
-  claim succeeds == @can_answer(given)
-  claim if succeeds {
-    result.size == @parents.size and every at, parent in @parents {
-      (every pair in given {
-        if pair.0 == parent { result[at] == pair.1 }
-      }) and (result[at] is none or any pair in given { pair.0 == parent })
-    }
-  }
-
-  if given.first_where(((name, _)) => not @parents.has(name)) is some((name, _)) {
-    fail :not_a_parent(NotAParent { name, field: @field, parents: @parents })
-  }
-
-  for at, (name, _) in given {
-    if given[..at].any(((earlier, _)) => earlier == name) { fail :repeated_parent(name) }
-  }
-
-  @parents.map(parent => given.first_where(((name, _)) => name == parent)?.1)
-}
-
-fn CountTable.count_in_cell(self, value: Str, given: [Text]) -> Int {
-  claim result == @cells.sum(cell => count_if(cell, value, given))
-
-  at = @cells.partition_point(cell => (cell.given[..], cell.value[..]) < (given, value))
-  prove every other, cell in @cells { other == at or count_if(cell, value, given) == 0 }
-
-  if @cells.get(at) is some(cell) and cell.given == given and cell.value == value {
-    cell.count
-  } else {
-    0
-  }
-}
-
-fn CountTable.count_across_cells(self, value: Str, wanted: [Text?]) -> Int {
-  claim result == @cells.sum(cell => if cell.matches(value, wanted) { cell.count } else { 0 })
-
-  var total = 0
-  for at, cell in @cells {
-    invariant total
-      == @cells[..at].sum(other => if other.matches(value, wanted) { other.count } else { 0 })
-    invariant 0 <= total <= @cells[..at].sum(other => other.count)
-
-    prove total + cell.count <= Int.max_value() by {
-      sum_join(@cells[..at + 1], @cells[at + 1..], other => other.count)
-    }
-
-    if cell.matches(value, wanted) { total += cell.count }
-  }
-
-  total
-}
-
-fn Cell.matches(self, value: Str, wanted: [Text?]) -> Bool {
-  claim result
-    == (@value == value
-      and every at, category in wanted { category is none or @given.get(at) == category })
-
-  if @value != value { return false }
-  for at, category in wanted {
-    if category is not none and @given.get(at) != category { return false }
-  }
-
-  true
-}
-
-pub fn CountTable.total(self) -> Int { @cells.sum(cell => cell.count) }
 
 // Returns a table with these fields and no records yet.
 pub fn Records.new(fields: [Text]) -> Records fails RecordsError {
@@ -243,57 +113,6 @@ spec fn has_met(known: Map<Text, ()>, value: Text, earlier: Map<Text, ()>) -> Bo
     and known.has(value)
     and every code in 0..earlier.size { known.key_at(code) == earlier.key_at(code) }
 }
-
-internal fn Records.count_table(self, field: Int, parents: [Int]) -> CountTable {
-  claim result.cells.sum(cell => cell.count) == @size
-  claim 0 <= field < @fields.size and result.field == @fields[field]
-  claim result.parents.size == parents.size
-  claim every at, parent in parents {
-    0 <= parent < @fields.size and result.parents[at] == @fields[parent]
-  }
-
-  counts = @family_counts(field, parents)
-  var cells = counts.entry_list().map(entry => Cell {
-    given: List.filled_by(parents.size, at => @category(parents[at], entry.key.0[at])),
-    value: @category(field, entry.key.1),
-    count: entry.value,
-  })
-
-  proof cells_differ(self, field, parents, counts, cells)
-  sort_cells(edit cells)
-  CountTable { field: @fields[field], parents: parents.map(parent => @fields[parent]), cells }
-}
-
-fn sort_cells(edit cells: List<Cell>) {
-  claim is_permutation(cells, old cells)
-  claim if (old cells).all_distinct(cell => (cell.given, cell.value)) { is_rising(cells) }
-
-  cells.sort_by(cell => (cell.given[..], cell.value[..]))
-  prove every j in 0..cells.size {
-    every i in 0..j {
-      (cells[i].given[..], cells[i].value[..]) <= (cells[j].given[..], cells[j].value[..])
-    }
-  }
-}
-
-// Counts the records by the codes of the parents and the code of the field.
-fn Records.family_counts(self, field: Int, parents: [Int]) -> Map<(List<u32>, u32), Int> {
-  claim result.values().sum() == @size
-  claim every key, count in result { count > 0 and key.0.size == parents.size }
-
-  var counts = Map<(List<u32>, u32), Int>()
-  for at in 0..@counts.size {
-    invariant counts.values().sum() == @counts.values()[..at].sum()
-
-    codes = @counts.key_at(at)
-    key = (parents.map(parent => codes[parent]), codes[field])
-    counts.get_or_insert(key, 0) += @counts.value_at(at)
-  }
-
-  counts
-}
-
-fn Records.category(self, field: Int, code: u32) -> Text { @categories[field].key_at(code) }
 
 // The records by column. A row stands for all the records that are equal to it, and its weight is
 // their number. For each field and each of its categories, `fields` lists the rows that have it.

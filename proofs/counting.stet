@@ -1,6 +1,6 @@
 // What a question to a count table means, and why the cells answer it.
 
-part of records
+part of count_table
 
 // Each name is a parent's, and none is repeated.
 pub spec fn CountTable.can_answer(self, given: [(Text, Text)]) -> Bool {
@@ -39,23 +39,23 @@ spec fn count_if(cell: Cell, value: Str, given: [Text]) -> Int {
 }
 
 // The cell's texts are the categories that have these codes.
-spec fn Records.spells(
-  self,
+spec fn spells(
+  records: Records,
   field: Int,
   parents: [Int],
   key: (List<u32>, u32),
   cell: Cell,
 ) -> Bool {
-  @has_category(field, key.1, cell.value)
+  has_category(records, field, key.1, cell.value)
     and key.0.size == parents.size
     and cell.given.size == parents.size
-    and every at, parent in parents { @has_category(parent, key.0[at], cell.given[at]) }
+    and every at, parent in parents { has_category(records, parent, key.0[at], cell.given[at]) }
 }
 
-spec fn Records.has_category(self, field: Int, code: u32, category: Text) -> Bool {
-  0 <= field < @categories.size
-    and code < @categories[field].size
-    and @categories[field].key_at(code) == category
+spec fn has_category(records: Records, field: Int, code: u32, category: Text) -> Bool {
+  0 <= field < records.categories.size
+    and code < records.categories[field].size
+    and records.categories[field].key_at(code) == category
 }
 
 // Different codes stand for different texts.
@@ -67,7 +67,7 @@ proof fn cells_differ(
   cells: [Cell],
 ) {
   require cells.size == counts.size
-  require every at, cell in cells { records.spells(field, parents, counts.key_at(at), cell) }
+  require every at, cell in cells { spells(records, field, parents, counts.key_at(at), cell) }
   claim cells.all_distinct(cell => (cell.given, cell.value))
 
   prove every j in 0..cells.size {
