@@ -2,10 +2,10 @@
 
 part additions, proofs/adding, proofs/discarding, proofs/pruning
 
+import ./columns { Columns }
 import ./exact { Sample, Scoring, combinations, log, logs_rise_to }
 import ./field_set { Field, FieldSet }
 import ./likelihood { Family, Likelihoods }
-import ./records { Columns }
 import ./score { Score }
 import ./settings { ParentRule }
 

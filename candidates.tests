@@ -48,7 +48,7 @@ test "a copy of a field gains its whole entropy, less the penalty" {
   records = Records.of(["a", "b", "c"], rows)
   rules = Settings { max_parents: 2 }.validate(records.fields)
   gain = 4 * score.ln(2) - score.one
-  expect for_each_field(records.columns(), rules, score.one) == [
+  expect for_each_field(Columns.of(records), rules, score.one) == [
     [candidate(0b010, gain), candidate(0, 0)].list(),
     [candidate(0b001, gain), candidate(0, 0)].list(),
     [candidate(0, 0)].list(),
@@ -68,9 +68,9 @@ fn xor_records() -> Records {
 test "once a parent is required, a set that was never offered can be the best" {
   records = xor_records()
   rules = Settings { max_parents: 2 }.validate(records.fields)
-  expect for_each_field(records.columns(), rules, score.one)[2] == [candidate(0, 0)]
+  expect for_each_field(Columns.of(records), rules, score.one)[2] == [candidate(0, 0)]
 
-  additions = Additions.measure(records.columns(), rules, score.one)
+  additions = Additions.measure(Columns.of(records), rules, score.one)
   gain = 4 * score.ln(2) - 2 * score.one
   expect additions.options(2, 0)
     == [candidate(0b0001, 0), candidate(0b0011, gain), candidate(0b1001, 0)]
@@ -80,7 +80,7 @@ test "once a parent is required, a set that was never offered can be the best" {
 test "a parent that's required already, or never changes, adds no penalty" {
   records = xor_records()
   settings = Settings { max_parents: 2, required: [Link { from: "a", to: "c" }] }
-  additions = Additions.measure(records.columns(), settings.validate(records.fields), score.one)
+  additions = Additions.measure(Columns.of(records), settings.validate(records.fields), score.one)
   expect additions.extra_penalty(2, each(0, 3)) == 0
   expect additions.extra_fit(2, 1) == 4 * score.ln(2)
   expect additions.extra_penalty(2, 1) == 2 * score.one
@@ -93,5 +93,5 @@ test "there are no options with a parent that's forbidden or one too many" {
     Settings { max_parents: 1, required: [Link { from: "b", to: "c" }] },
   ).validate(records.fields)
 
-  expect Additions.measure(records.columns(), rules, score.one).options(2, 0) == []
+  expect Additions.measure(Columns.of(records), rules, score.one).options(2, 0) == []
 }

@@ -15,6 +15,7 @@ part proofs/unsettled
 
 import ./best_gain { impossible }
 import ./candidates { Additions, Candidate }
+import ./columns { Columns }
 import ./count_table
 import ./exact { logs_rise_to }
 import ./field_set { Field, FieldSet }
@@ -22,7 +23,7 @@ import ./likelihood { Family, Likelihoods }
 import ./penalty
 import ./preferences
 import ./question { Question, has_named_link, reports }
-import ./records { Columns }
+import ./records
 import ./score { Score }
 import ./search { Search, has_parent, total_is_unbeaten, way_is_arranged }
 import ./settings { ParentRule }
@@ -186,7 +187,7 @@ fn Study.run(records: Records, settings: Settings) -> Study fails Problem {
   if records.size == 0 { fail :no_records }
   price = settings.penalty.price(records.size) else fail :invalid_penalty
 
-  columns = records.columns()
+  columns = Columns.of(records)
   search = Search.run(candidates.for_each_field(columns, rules, price))
   ways = search.retrace()
   preferred = settings.preferred_parents(records.fields)

@@ -6,9 +6,9 @@
 
 part proofs/grouping
 
+import ./columns { Columns }
 import ./exact { Sample, log }
 import ./field_set { Field, FieldCount, FieldSet }
-import ./records { Columns }
 import ./score { Score }
 
 pub data Family { child: Field, parents: FieldSet }

@@ -28,7 +28,7 @@ test "a family's likelihood is the plain one, whatever is measured with it" (
     family(child, others.map(other => Int(other)).filter(other => other != child))
   })
 
-  likelihoods = Likelihoods.measure(records_of(rows).columns(), families)
+  likelihoods = Likelihoods.measure(Columns.of(records_of(rows)), families)
   for each_family in families {
     plain = plain_likelihood(rows, each_family.child, each_family.parents.members())
     expect (score.to_float(likelihoods.of_family(each_family)) - plain).abs() < 1e-9
@@ -42,6 +42,6 @@ test "a parent that's exactly independent of a field adds exactly nothing" {
   }
 
   (alone, with_parent) = (family(0, []), family(0, [1]))
-  likelihoods = Likelihoods.measure(records_of(rows).columns(), [alone, with_parent])
+  likelihoods = Likelihoods.measure(Columns.of(records_of(rows)), [alone, with_parent])
   expect likelihoods.of_family(alone) == likelihoods.of_family(with_parent)
 }

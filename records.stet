@@ -114,39 +114,6 @@ spec fn has_met(known: Map<Text, ()>, value: Text, earlier: Map<Text, ()>) -> Bo
     and every code in 0..earlier.size { known.key_at(code) == earlier.key_at(code) }
 }
 
-// The records by column. A row stands for all the records that are equal to it, and its weight is
-// their number. For each field and each of its categories, `fields` lists the rows that have it.
-internal type Columns {
-  pub readonly weights: List<Int>,
-  pub readonly fields: List<List<List<u32>>>,
-  pub readonly sample: ProofOnly<Sample>,
-}
-  claim @weights == @sample.weights and @sample.is_valid()
-  claim @fields.size == @sample.category_counts.size
-  claim every field, categories in @fields {
-    categories.size == @sample.category_counts[field]
-      and lists_rows(categories, @sample, field, @weights.size)
-  }
-
-// Each of the first `count` rows is listed once, under its own category.
-internal spec fn lists_rows(
-  categories: [List<u32>],
-  sample: Sample,
-  field: Int,
-  count: Int,
-) -> Bool {
-  (every code, rows in categories {
-    (every row in rows { row < count and sample.value(row, field) == code })
-      and every j in 0..rows.size {
-        every i in 0..j { rows[i] < rows[j] }
-      }
-  })
-    and every row in 0..count {
-      code = sample.value(row, field)
-      0 <= code < categories.size and any listed in categories[code] { listed == row }
-    }
-}
-
 // The records as the claims about scores see them.
 internal spec fn Records.sample(self) -> Sample {
   Sample {
@@ -154,46 +121,4 @@ internal spec fn Records.sample(self) -> Sample {
     weights: @counts.entry_list().map(entry => entry.value),
     category_counts: @categories.map(categories => categories.size),
   }
-}
-
-internal fn Records.columns(self) -> Columns {
-  claim result.sample == @sample() and result.weights.sum() == @size
-  claim result.fields.size == @fields.size
-
-  spec sample = @sample()
-  var fields = @categories.map(categories => List.filled(categories.size, List<u32>()))
-  for row in 0..@counts.size {
-    invariant every field, categories in fields {
-      categories.size == @categories[field].size and lists_rows(categories, sample, field, row)
-    }
-
-    for field, code in @counts.key_at(row) {
-      invariant every other, categories in fields {
-        categories.size == @categories[other].size
-          and lists_rows(categories, sample, other, if other < field { row + 1 } else { row })
-      }
-
-      spec before = fields[field]
-      fields[field][code].push(u32(row))
-      proof row_is_listed(before, fields[field], sample, field, u32(row))
-    }
-  }
-
-  Columns { weights: @counts.values(), fields, sample: proof_only(sample) }
-}
-
-proof fn row_is_listed(
-  before: [List<u32>],
-  after: [List<u32>],
-  sample: Sample,
-  field: Int,
-  row: u32,
-) {
-  spec code = sample.value(row, field)
-
-  require lists_rows(before, sample, field, row), 0 <= code < before.size, after.size == before.size
-  require after[code] == before[code] + [row]
-  require every other, rows in after { other == code or rows == before[other] }
-
-  claim lists_rows(after, sample, field, row + 1)
 }
