@@ -6,66 +6,31 @@
 
 part of candidates
 
-internal type Additions {
-  pub readonly rules: [ParentRule],
-  tariff: Tariff,
-  likelihoods: Likelihoods,
-}
-  claim @tariff.fits(Scoring { sample: @likelihoods.sample, price: @tariff.price })
-  claim @rules.size == @tariff.category_counts.size
+internal type Additions { pub readonly rules: [ParentRule], scorer: Scorer }
+  claim @rules.size == @scorer.tariff.category_counts.size
   claim every rule in @rules { rule.permitted.is_below(@rules.size) }
 
 internal fn Additions.measure(columns: Columns, rules: [ParentRule], price: Score) -> Additions {
   proved require rules.size == columns.fields.size
-  proved require every rule in rules {
-    rule.allows(rule.required) and rule.permitted.is_below(rules.size)
-  }
-
+  proved require every rule in rules { rule.is_valid(rules.size) }
   proved require price >= 0 and columns.weights.size > 0
   claim result.rules == rules and result.scoring() == Scoring { sample: columns.sample, price }
 
-  tariff = Tariff { price, category_counts: columns.fields.map(categories => categories.size) }
-  var families = List<Family>()
-  for child, rule in rules {
-    invariant every family in families { family.is_among(rules.size) }
-
-    families.push(Family { child, parents: rule.required })
-    for parent in 0..rules.size {
-      invariant every family in families { family.is_among(rules.size) }
-
-      if rule.also_requiring(parent) is some(stricter) {
-        families.push(Family { child, parents: stricter.required })
-      }
-    }
-  }
-
-  // The smallest sets decide which larger ones could pay.
-  smallest = Additions { rules, tariff, likelihoods: Likelihoods.measure(columns, families) }
-  for child in 0..rules.size {
-    invariant every family in families { family.is_among(rules.size) }
-
-    var sets = Set<FieldSet>()
-    for parent in 0..rules.size {
-      invariant every set in sets { set.is_below(rules.size) }
-
-      for offer in smallest.offers(child, parent) { sets.add(offer.parents) }
-    }
-
-    for parents in sets { families.push(Family { child, parents }) }
-  }
-
-  Additions { rules, tariff, likelihoods: Likelihoods.measure(columns, families) }
+  stricter = rules.map(rule => stricter_rules(rule, rules.size))
+  Additions { rules, scorer: Scorer.measure(columns, stricter, price) }
 }
 
-fn Additions.offers(self, child: Field, parent: Field) -> List<Offer> {
-  claim every offer in result { offer.parents.is_below(@rules.size) }
-  claim if @rules[child].also_requiring(parent) is some(rule) {
-    @tariff.is_menu(result, child, rule, -@likelihoods.sample.fit(child, rule.required))
+// Returns the rule with each further parent required, and with no further parent at all.
+fn stricter_rules(rule: ParentRule, field_count: FieldCount) -> List<ParentRule> {
+  proved require rule.is_valid(field_count)
+  claim every stricter in result { stricter.is_valid(field_count) }
+
+  var rules: List<ParentRule> = [ParentRule { ..rule, permitted: rule.required }]
+  for parent in 0..field_count {
+    if rule.also_requiring(parent) is some(stricter) { rules.push(stricter) }
   }
 
-  rule = @rules[child].also_requiring(parent) else return []
-  most_repaid = -@likelihoods.of_family(Family { child, parents: rule.required })
-  @tariff.offers(child, rule, most_repaid)
+  rules
 }
 
 // Returns the sets that could be the child's best if this parent were required too. There are none
@@ -79,13 +44,9 @@ pub fn Additions.options(self, child: Field, parent: Field) -> List<Candidate> {
   original = @rules[child]
   proof stricter_rule_agrees(original, parent)
   rule = original.also_requiring(parent) else return []
-  all = scored(child, rule.required, @offers(child, parent), @likelihoods)
-  prove every one in all {
-    rule.allows(one.parents) and one.gain == gain(child, one.parents, rule, @scoring())
-  }
-
+  all = @scorer.scored(child, rule)
   kept = all.filter(one => one.gain >= 0)
-  proof offers_lose_nothing(@tariff, all, kept, child, rule, @scoring())
+  proof offers_lose_nothing(@scorer.tariff, all, kept, child, rule, @scoring())
   kept
 }
 
@@ -97,8 +58,8 @@ pub fn Additions.extra_fit(self, child: Field, parent: Field) -> Score {
   claim result == sample.fit(child, before.plus(parent)) - sample.fit(child, before)
 
   required = @rules[child].required
-  @likelihoods.of_family(Family { child, parents: required.plus(parent) })
-    - @likelihoods.of_family(Family { child, parents: required })
+  @scorer.likelihoods.of_family(Family { child, parents: required.plus(parent) })
+    - @scorer.likelihoods.of_family(Family { child, parents: required })
 }
 
 // Returns how much it adds to the child's penalty, or none if that penalty overflows.
@@ -108,17 +69,15 @@ pub fn Additions.extra_penalty(self, child: Field, parent: Field) -> Score? {
   claim if result is some(penalty) { 0 <= penalty == extra } else { extra >= 1 << 126 }
 
   required = @rules[child].required
-  proof one_parent_adds(@tariff, child, required, parent)
+  proof one_parent_adds(@scorer.tariff, child, required, parent)
 
   // These add nothing, even to a penalty that's too large to work out.
-  if required.has(parent) or @tariff.category_counts[parent] == 1 { return 0 }
-  more = try @tariff.family_penalty(child, required.plus(parent))
-  more - (try @tariff.family_penalty(child, required))
+  if required.has(parent) or @scorer.tariff.category_counts[parent] == 1 { return 0 }
+  more = try @scorer.tariff.family_penalty(child, required.plus(parent))
+  more - (try @scorer.tariff.family_penalty(child, required))
 }
 
-pub spec fn Additions.scoring(self) -> Scoring {
-  Scoring { sample: @likelihoods.sample, price: @tariff.price }
-}
+pub spec fn Additions.scoring(self) -> Scoring { @scorer.scoring() }
 
 // The parents that an option's gain is counted from.
 pub spec fn least_parents(rule: ParentRule, other: Field, is_linked: Bool) -> FieldSet {
@@ -166,5 +125,6 @@ pub spec fn misses_no_option(
 
 pub spec fn Additions.penalty_added(self, child: Field, parent: Field) -> Int {
   rule = @rules.get(child) else return 0
-  @tariff.penalty(child, rule.required.plus(parent)) - @tariff.penalty(child, rule.required)
+  @scorer.tariff.penalty(child, rule.required.plus(parent))
+    - @scorer.tariff.penalty(child, rule.required)
 }

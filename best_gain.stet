@@ -3,6 +3,7 @@
 
 part proofs/spreading
 
+import hint
 import ./candidates { Candidate }
 import ./field_set { Field, FieldCount, FieldSet }
 import ./score { Score }
@@ -103,9 +104,18 @@ pub inline fn BestGains.within(edit self, set: FieldSet) -> Best<S> {
   claim @candidates == old @candidates and identical(@summarizer, old @summarizer)
   claim result.is_of(@candidates, @summarizer, set)
 
-  _ = @move_to(set)
-  if @bests.is_empty() { @bests = tabulate(@candidates, @summarizer, @low, @high) }
+  if set.without(@low) != @high or @bests.is_empty() { @fill_for(set) }
   @bests[set.among(@low).bits]
+}
+
+fn BestGains.fill_for(edit self, set: FieldSet) {
+  claim @candidates == old @candidates and identical(@summarizer, old @summarizer)
+  claim @high == set.without(@low) and not @bests.is_empty()
+
+  // Inlined, this would slow down the searches' inner loops.
+  hint.no_inline()
+  _ = @move_to(set)
+  @bests = tabulate(@candidates, @summarizer, @low, @high)
 }
 
 // Moves to the set's block, without filling the table. Returns false if it was there already.

@@ -1,10 +1,10 @@
 // Scores each field's possible sets of parents, and discards those that a smaller set beats.
 
-part additions, proofs/adding, proofs/discarding, proofs/pruning
+part additions, scorer, proofs/adding, proofs/discarding, proofs/pruning
 
 import ./columns { Columns }
 import ./exact { Sample, Scoring, combinations, log, logs_rise_to }
-import ./field_set { Field, FieldSet }
+import ./field_set { Field, FieldCount, FieldSet }
 import ./likelihood { Family, Likelihoods }
 import ./score { Score }
 import ./settings { ParentRule }
@@ -14,7 +14,7 @@ import ./settings { ParentRule }
 pub data Candidate { parents: FieldSet, gain: Score }
 
 // Returns each field's candidates, best first. `price` is the penalty for each free parameter.
-internal fn for_each_field(
+internal fn shortlists(
   columns: Columns,
   rules: [ParentRule],
   price: Score,
@@ -22,10 +22,7 @@ internal fn for_each_field(
   spec scoring = Scoring { sample: columns.sample, price }
 
   proved require rules.size == columns.fields.size
-  proved require every rule in rules {
-    rule.allows(rule.required) and rule.permitted.is_below(rules.size)
-  }
-
+  proved require every rule in rules { rule.is_valid(rules.size) }
   proved require price >= 0 and columns.weights.size > 0
   claim result.size == rules.size
   claim every child, own in result { is_shortlist(own, child, rules[child], scoring) }
@@ -33,38 +30,8 @@ internal fn for_each_field(
     every child, own in result { loses_nothing(own, child, rules[child], scoring) }
   }
 
-  tariff = Tariff { price, category_counts: columns.fields.map(categories => categories.size) }
-  smallest = List.filled_by(rules.size, child => Family { child, parents: rules[child].required })
-  prove tariff.fits(scoring)
-  baseline = Likelihoods.measure(columns, smallest)
-
-  // A log-likelihood is at most 0, so more parents can only make up what the required ones lack.
-  offers = List.filled_by(rules.size, child => {
-    tariff.offers(child, rules[child], most_repaid: -baseline.of_family(smallest[child]))
-  })
-
-  // Only permitted fields are offered, and those are all in the table.
-  prove every own in offers {
-    every offer in own { offer.parents.is_below(rules.size) }
-  }
-
-  var families = List<Family>()
-  for child, own in offers {
-    invariant every family in families { family.is_among(rules.size) }
-
-    for offer in own {
-      // Without this, the proof needs a long search.
-      invariant every family in families { family.is_among(rules.size) }
-
-      families.push(Family { child, parents: offer.parents })
-    }
-  }
-
-  likelihoods = Likelihoods.measure(columns, families)
-  priced_by: ProofOnly<Tariff> = proof_only(tariff)
-  List.filled_by(rules.size, child => {
-    shortlist(child, rules[child], offers[child], likelihoods, priced_by)
-  })
+  scorer = Scorer.measure(columns, rules.map(rule => [rule].list()), price)
+  List.filled_by(rules.size, child => shortlist(scorer, child, rules[child]))
 }
 
 // The candidates are allowed, rightly scored, best first, and better than all their subsets.
@@ -115,98 +82,19 @@ pub spec fn loses_nothing(
   }
 }
 
-data Tariff { price: Score, category_counts: List<Int> }
-
-// A set of parents, and how much more penalty it pays than the required ones alone.
-data Offer { parents: FieldSet, surcharge: Score }
-
-// Lists the sets that the rule allows, apart from those whose surcharge is `most_repaid` or more.
-// Adding a parent never lowers the surcharge, so those sets' supersets needn't be looked at.
-fn Tariff.offers(self, child: Field, rule: ParentRule, most_repaid: Score) -> List<Offer> {
-  // A log-likelihood is far below this, and so a penalty that overflows is never repaid.
-  require most_repaid <= i128(1) << 126
-  proved require @is_valid() and rule.allows(rule.required)
-  claim @is_menu(result, child, rule, most_repaid)
-
-  var offers: List<Offer> = [Offer { parents: rule.required, surcharge: 0 }]
-  base = @family_penalty(child, rule.required) else {
-    prove every set: FieldSet {
-      if @is_offered(set, child, rule, most_repaid) { set == rule.required }
-    } by {
-      penalty_grows(self, child, rule.required, set)
-    }
-
-    return offers
-  }
-
-  for field in 0..field_set.capacity {
-    invariant @are_priced(offers, child, rule, most_repaid)
-    invariant @has_all_below(field, offers, child, rule, most_repaid)
-
-    if rule.required.has(field) or not rule.permitted.has(field) { continue }
-    spec earlier = offers
-    for at in 0..offers.size {
-      parents = offers[at].parents.plus(field)
-      if rule.allows(parents)
-          and @family_penalty(child, parents) is some(penalty)
-          and penalty - base < most_repaid {
-        offers.push(Offer { parents, surcharge: penalty - base })
-      }
-    }
-
-    proof field_is_added(self, field, earlier, offers, child, rule, most_repaid)
-  }
-
-  offers
-}
-
-// Returns none if the penalty overflows. One more parent would then cost more than it could repay.
-fn Tariff.family_penalty(self, child: Field, parents: FieldSet) -> Score? {
-  proved require @is_valid()
-  claim if result is some(penalty) {
-    penalty == @penalty(child, parents)
-  } else {
-    @penalty(child, parents) > i128.max_value()
-  }
-
-  spec alone = @price * ((@category_counts.get(child) else 1) - 1)
-  proof penalty_only_rises(alone, @category_counts, parents)
-  var penalty = try @price.checked_mul(@category_counts[child] - 1)
-  for field, count in @category_counts {
-    invariant penalty == alone * combinations(@category_counts[..field], parents)
-
-    prove alone * combinations(@category_counts[..field + 1], parents)
-      == if field < field_set.capacity and parents.has(field) { penalty * count } else { penalty }
-    if parents.has(field) { penalty = try penalty.checked_mul(count) }
-  }
-
-  penalty
-}
-
-// Scores a field's offers, and keeps those that beat their subsets.
-fn shortlist(
-  child: Field,
-  rule: ParentRule,
-  offers: [Offer],
-  likelihoods: Likelihoods,
-  tariff: ProofOnly<Tariff>,
-) -> List<Candidate> {
-  spec scoring = Scoring { sample: likelihoods.sample, price: tariff.price }
+// Scores a field's sets of parents, and keeps those that beat their subsets.
+fn shortlist(scorer: Scorer, child: Field, rule: ParentRule) -> List<Candidate> {
+  spec tariff = scorer.tariff
+  spec scoring = scorer.scoring()
   spec most_repaid = -scoring.sample.fit(child, rule.required)
 
-  proved require tariff.fits(scoring)
-  proved require rule.permitted.is_below(tariff.category_counts.size)
-  proved require tariff.is_menu(offers, child, rule, most_repaid)
+  proved require rule.is_valid(tariff.category_counts.size)
   claim is_shortlist(result, child, rule, scoring)
   claim if logs_rise_to(scoring.sample.weights.sum()) {
     loses_nothing(result, child, rule, scoring)
   }
 
-  all = scored(child, rule.required, offers, likelihoods)
-  prove every candidate in all {
-    candidate.gain == gain(child, candidate.parents, rule, scoring)
-  }
-
+  all = scorer.scored(child, rule)
   proof menu_has_no_gaps(tariff, all, child, rule, most_repaid)
   kept = discard_beaten(all)
 
@@ -239,28 +127,6 @@ fn shortlist(
   }
 
   kept
-}
-
-fn scored(
-  child: Field,
-  required: FieldSet,
-  offers: [Offer],
-  likelihoods: Likelihoods,
-) -> List<Candidate> {
-  claim result.size == offers.size
-  claim every at, candidate in result {
-    candidate.parents == offers[at].parents
-      and candidate.gain
-        == likelihoods.sample.fit(child, candidate.parents)
-          - likelihoods.sample.fit(child, required)
-          - offers[at].surcharge
-  }
-
-  base = likelihoods.of_family(Family { child, parents: required })
-  offers.map(offer => Candidate {
-    parents: offer.parents,
-    gain: likelihoods.of_family(Family { child, parents: offer.parents }) - base - offer.surcharge,
-  })
 }
 
 // Keeps the candidates that score better than all their subsets, best first. A subset wins a tie.
@@ -298,7 +164,7 @@ fn discard_beaten(candidates: [Candidate]) -> List<Candidate> {
     }
 
     parents = candidate.parents
-    rival = parents.members().filter_map(parent => best.get(parents.minus(parent))).max()
+    rival = best_with_one_fewer(parents, best)
     proof rival_is_top(rival, candidate, candidates, best, kept)
     if rival is some(gain) and gain >= candidate.gain {
       best[parents] = gain
@@ -311,6 +177,30 @@ fn discard_beaten(candidates: [Candidate]) -> List<Candidate> {
   prove every other in candidates { best.has(other.parents) }
   prove every other in candidates { is_covered(other, kept) }
   kept.sorted_by(candidate => (-candidate.gain, candidate.parents.bits))
+}
+
+// Returns the highest entry for a set that lacks just one of these parents, if there's any.
+fn best_with_one_fewer(parents: FieldSet, best: Map<FieldSet, Score>) -> Score? {
+  claim every parent in 0..field_set.capacity {
+    if parents.has(parent) and best.get(parents.minus(parent)) is some(gain) {
+      result is some(top) and gain <= top
+    }
+  }
+
+  claim if result is some(top) {
+    any parent in 0..field_set.capacity {
+      parents.has(parent) and best.get(parents.minus(parent)) == top
+    }
+  }
+
+  var highest: Score? = none
+  for parent in 0..field_set.capacity {
+    if parents.has(parent) and best.get(parents.minus(parent)) is some(gain) {
+      highest = max(gain, highest else gain)
+    }
+  }
+
+  highest
 }
 
 spec fn is_covered(candidate: Candidate, kept: [Candidate]) -> Bool {

@@ -48,7 +48,7 @@ test "a copy of a field gains its whole entropy, less the penalty" {
   records = Records.of(["a", "b", "c"], rows)
   rules = Settings { max_parents: 2 }.validate(records.fields)
   gain = 4 * score.ln(2) - score.one
-  expect for_each_field(Columns.of(records), rules, score.one) == [
+  expect shortlists(Columns.of(records), rules, score.one) == [
     [candidate(0b010, gain), candidate(0, 0)].list(),
     [candidate(0b001, gain), candidate(0, 0)].list(),
     [candidate(0, 0)].list(),
@@ -68,7 +68,7 @@ fn xor_records() -> Records {
 test "once a parent is required, a set that was never offered can be the best" {
   records = xor_records()
   rules = Settings { max_parents: 2 }.validate(records.fields)
-  expect for_each_field(Columns.of(records), rules, score.one)[2] == [candidate(0, 0)]
+  expect shortlists(Columns.of(records), rules, score.one)[2] == [candidate(0, 0)]
 
   additions = Additions.measure(Columns.of(records), rules, score.one)
   gain = 4 * score.ln(2) - 2 * score.one

@@ -188,7 +188,7 @@ fn Study.run(records: Records, settings: Settings) -> Study fails Problem {
   price = settings.penalty.price(records.size) else fail :invalid_penalty
 
   columns = Columns.of(records)
-  search = Search.run(candidates.for_each_field(columns, rules, price))
+  search = Search.run(candidates.shortlists(columns, rules, price))
   ways = search.retrace()
   preferred = settings.preferred_parents(records.fields)
   families = preferences.closest_network(search, ways, preferred)

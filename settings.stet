@@ -67,6 +67,11 @@ pub fn ParentRule.allows(self, parents: FieldSet) -> Bool {
   @required.is_within(parents) and parents.is_within(@permitted) and parents.size() <= @limit
 }
 
+// Some set of parents keeps the rule, and it permits only the table's fields.
+pub spec fn ParentRule.is_valid(self, field_count: Int) -> Bool {
+  @allows(@required) and @permitted.is_below(field_count)
+}
+
 // Returns none if the parent is forbidden, or would be one too many.
 pub fn ParentRule.also_requiring(self, parent: Field) -> ParentRule? {
   required = @required.plus(parent)
