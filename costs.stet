@@ -94,10 +94,9 @@ fn Costing.with_penalty(self, rest: Score, parent: Field, child: Field) -> F64 {
     return score.to_float(loss)
   }
 
-  columns = @study.columns
-  parameters = parameter_count(columns, Family { child, parents: @study.rules[child].required })
-  extra_parameters = parameters * F64(columns.fields[parent].size - 1)
-  score.to_float(rest) + score.to_float(@study.price) * extra_parameters
+  family = Family { child, parents: @study.rules[child].required }
+  parameters = parameters_added(@study.columns, family, parent)
+  score.to_float(rest) + score.to_float(@study.price) * parameters
 }
 
 // Returns none if no network can keep them apart. Whichever comes first can't be the other's child,

@@ -20,7 +20,7 @@ import ./count_table
 import ./exact { logs_rise_to }
 import ./field_set { Field, FieldSet }
 import ./likelihood { Family, Likelihoods }
-import ./penalty
+import ./penalty { parameter_count, parameters_added }
 import ./preferences
 import ./question { Question, has_named_link, reports }
 import ./records
@@ -241,13 +241,6 @@ fn total_score(columns: Columns, families: [Family], price: Score) -> F64 {
   parameters = families.sum(family => parameter_count(columns, family))
   fit = families.sum(family => likelihoods.of_family(family))
   score.to_float(fit) - score.to_float(price) * parameters
-}
-
-// This is a float, since required parents can push it past any integer.
-fn parameter_count(columns: Columns, family: Family) -> F64 {
-  var count = F64(columns.fields[family.child].size - 1)
-  for parent in family.parents.members() { count *= F64(columns.fields[parent].size) }
-  count
 }
 
 // Returns every link, in the order of the tables.

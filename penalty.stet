@@ -1,6 +1,9 @@
 // What a network pays for its complexity.
 
+import ./columns { Columns }
 import ./exact { log }
+import ./field_set { Field }
+import ./likelihood { Family }
 import ./score { Score }
 
 // The price of each free parameter, in units of log-likelihood. For BIC that's half the natural
@@ -19,6 +22,19 @@ internal fn Penalty.price(self, record_count: Int) -> Price? {
     :aic => score.one
     :per_parameter(price) => if price >= 0.0 { score.from_float(price) } else { none }
   }
+}
+
+// Returns the family's number of free parameters. This is a float, since required parents can push
+// it past any integer. So it's only for what's reported, and the search uses Tariff's exact prices.
+internal fn parameter_count(columns: Columns, family: Family) -> F64 {
+  var count = F64(columns.fields[family.child].size - 1)
+  for parent in family.parents.members() { count *= F64(columns.fields[parent].size) }
+  count
+}
+
+// Returns how many more it would have with this parent too.
+internal fn parameters_added(columns: Columns, family: Family, parent: Field) -> F64 {
+  parameter_count(columns, family) * F64(columns.fields[parent].size - 1)
 }
 
 internal spec fn Penalty.exact_price(self, record_count: Int) -> Int {
