@@ -202,12 +202,14 @@ fn Regrets.closest(self) -> List<Family> {
   claim @search.is_best(result) and is_floor(opposed_in(result, @wishes), all, @search, @wishes)
 
   families = @search.best_network_where((set, ending) => @is_closest_ending(set, ending))
-  proof endings_keep_floor(self, families, all)
+  proof endings_add_up(self, families, all)
   families
 }
 
 // Returns whether the set can end with this family and still have its least regret.
 fn Regrets.is_closest_ending(self, set: FieldSet, ending: Family) -> Bool {
+  claim if result { @adds_up(set, ending) }
+
   before = regret_of(set.minus(ending.child), @known)
   before.plus(@of_family(ending)) == regret_of(set, @known)
 }

@@ -148,12 +148,39 @@ spec fn are_wishes(wishes: [Wish], possible: [FieldSet], preferred: [FieldSet]) 
   }
 }
 
-// If each family keeps to the least regret of the set that it ends, so does the whole network.
-proof fn endings_keep_floor(regrets: Regrets, steps: [Family], set: FieldSet) {
-  require regrets.search.leads(FieldSet {}, steps, set)
-  require every at, family in steps {
-    regrets.is_closest_ending(fields_before(steps[at + 1..], set), family)
-  }
+// The family's opposed links are just those that the set has beyond its other fields.
+spec fn Regrets.adds_up(self, set: FieldSet, ending: Family) -> Bool {
+  @least_opposed(set.minus(ending.child)) + opposed_parents(ending, @wishes) == @least_opposed(set)
+}
 
-  claim is_floor(opposed_in(steps, regrets.wishes), set, regrets.search, regrets.wishes)
+spec fn Regrets.least_opposed(self, set: FieldSet) -> Int {
+  claim result >= 0
+
+  if set.bits < @known.size and @known[set.bits] is some(regret) { regret.opposed } else { 0 }
+}
+
+// If each family keeps to the least regret of the set that it ends, so does the whole network.
+proof fn endings_add_up(regrets: Regrets, steps: [Family], set: FieldSet) {
+  require regrets.search.leads(FieldSet {}, steps, set)
+  require every at, family in steps { regrets.adds_up(fields_before(steps[at + 1..], set), family) }
+  claim opposed_in(steps, regrets.wishes) <= regrets.least_opposed(set)
+
+  if steps.last() is some(last) {
+    spec earlier = steps[..steps.size - 1]
+    prove every at in 0..earlier.size {
+      fields_before(earlier[at + 1..], set.minus(last.child)) == fields_before(steps[at + 1..], set)
+    } by {
+      last_comes_off(steps[at + 1..], set)
+    }
+
+    endings_add_up(regrets, earlier, set.minus(last.child))
+  }
+}
+
+proof fn last_comes_off(steps: [Family], set: FieldSet) {
+  require steps.size > 0
+  claim fields_before(steps, set)
+    == fields_before(steps[..steps.size - 1], set.minus(steps[steps.size - 1].child))
+
+  if steps.size > 1 { last_comes_off(steps[1..], set) }
 }
