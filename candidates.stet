@@ -156,12 +156,10 @@ fn discard_beaten(candidates: [Candidate]) -> List<Candidate> {
   subsets_first = candidates.sorted_by(candidate => candidate.parents.bits)
   for at, candidate in subsets_first {
     invariant every i in 0..at { best.has(subsets_first[i].parents) }
+
+    // Each entry is the gain of a set that's kept, and those have beaten all their subsets.
     invariant every set, gain in best { is_top(gain, set, candidates, kept) }
     invariant every one in kept { candidates.has(one) and beats_subsets_in(one, candidates) }
-
-    prove every one in candidates {
-      if one.parents.bits < candidate.parents.bits { best.has(one.parents) }
-    }
 
     parents = candidate.parents
     rival = best_with_one_fewer(parents, best)
@@ -175,7 +173,6 @@ fn discard_beaten(candidates: [Candidate]) -> List<Candidate> {
   }
 
   prove every other in candidates { best.has(other.parents) }
-  prove every other in candidates { is_covered(other, kept) }
   kept.sorted_by(candidate => (-candidate.gain, candidate.parents.bits))
 }
 

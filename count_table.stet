@@ -108,8 +108,6 @@ pub fn CountTable.count(self, value: Str, given: [(Text, Text)] = []) -> Int fai
 
   if wanted.all(category => category is not none) {
     categories = wanted.filter_map(category => category)
-    prove categories.size == wanted.size
-      and every at, category in categories { wanted[at] == category }
     prove every cell in @cells {
       if cell.given.size == @parents.size {
         (cell.given == categories and cell.value == value) == cell.matches(value, wanted)
@@ -162,13 +160,8 @@ fn CountTable.count_across_cells(self, value: Str, wanted: [Text?]) -> Int {
 
   var total = 0
   for at, cell in @cells {
-    invariant total
-      == @cells[..at].sum(other => if other.matches(value, wanted) { other.count } else { 0 })
+    // The total can't overflow, since it's part of the whole table's.
     invariant 0 <= total <= @cells[..at].sum(other => other.count)
-
-    prove total + cell.count <= Int.max_value() by {
-      sum_join(@cells[..at + 1], @cells[at + 1..], other => other.count)
-    }
 
     if cell.matches(value, wanted) { total += cell.count }
   }

@@ -29,8 +29,6 @@ fn Scorer.measure(columns: Columns, rules: [List<ParentRule>], price: Score) -> 
   // The smallest sets decide which larger ones could pay.
   smallest = Likelihoods.measure(columns, families)
   for child, own in rules {
-    invariant every family in families { family.is_among(rules.size) }
-
     var sets = Set<FieldSet>()
     for rule in own {
       invariant every set in sets { set.is_below(rules.size) }

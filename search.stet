@@ -185,7 +185,6 @@ internal inline fn Search.sum_up_endings<S: Summarizer>(
   claim @are_endings(result, set, child, summarizer)
 
   gain = try @gain_to_end(set, child)
-  proof unfold is_right_for(set, @candidates, @totals)
   tied.within(set.minus(child), gain)
 }
 

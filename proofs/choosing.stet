@@ -296,6 +296,8 @@ proof fn losses_are_true_costs(pair: Pair, a: Field, b: Field, question: Questio
     [forward],
     [],
   )
+
+  // The other direction is the same, with the fields swapped.
   loss_is_cost(
     pair.second_to_first.amount(),
     question,

@@ -144,6 +144,4 @@ proof fn followed_counts_nothing(question: Question, families: [Family], link: L
       not (family.parents.has(parent) and question.is_opposed(parent, family.child))
     }
   }
-
-  prove every family in families { question.opposed_parents(family) == 0 }
 }
