@@ -163,7 +163,9 @@ fn tabulate<S: Summarizer>(
     }
 
     if not low.has(field) { continue }
-    for bits in 0..bests.size {
+
+    // The sets below this index don't have the field.
+    for bits in (1 << field)..bests.size {
       invariant bests.size == Int(low.bits) + 1
         and are_attained(bests, candidates, summarizer, low, high)
       invariant every set: FieldSet {
