@@ -1,4 +1,5 @@
 // Finds the loop-free network of dependencies that best explains a table of categorical records.
+// DESIGN.md says how the work flows through the modules, and in which order to read them.
 
 pub module
 

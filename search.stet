@@ -86,8 +86,8 @@ pub fn Search.best_network(self) -> List<Family> {
 }
 
 // Returns a best network, by ending each set with the first of its `best_endings` that's accepted.
-// Every network that's returned comes from here, so all break their ties alike. Each set that's
-// come to must have an ending that's accepted.
+// The usual network and the one that follows preferences both come from here, so they break ties
+// alike. `accepts` must allow some ending of each set on the way.
 internal fn Search.best_network_where(
   self,
   accepts: pure fn(FieldSet, Family) -> Bool,
