@@ -37,6 +37,7 @@ None.
 - Of the networks that keep rule 10, the one returned has the most of the usual one's unsettled
   links pointing the preferred way. Next it has the fewest new links and lost settled ones, and next
   it keeps the most of the usual links as they were. The order of the fields decides the rest.
+- A pair loses its link if that costs nothing and leaves fewer links against my preferences.
 - Preferring both directions fails even for a pair that's settled or has no link. The problem holds
   whichever of the two is listed first.
 - It's harmless to repeat a link, to forbid or prefer one from a field to itself, or to prefer one
