@@ -3,7 +3,6 @@
 
 part proofs/spreading
 
-import hint
 import ./candidates { Candidate }
 import ./field_set { Field, FieldCount, FieldSet }
 import ./score { Score }
@@ -112,8 +111,6 @@ fn BestGains.fill_for(edit self, set: FieldSet) {
   claim @candidates == old @candidates and identical(@summarizer, old @summarizer)
   claim @high == set.without(@low) and not @bests.is_empty()
 
-  // Inlined, this would slow down the searches' inner loops.
-  hint.no_inline()
   _ = @move_to(set)
   @bests = tabulate(@candidates, @summarizer, @low, @high)
 }
