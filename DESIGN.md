@@ -39,4 +39,4 @@ Before a change lands, run `stet prove --thorough`, and then `stet test --thorou
 | tests/ | Tests of the package as a user calls it. helpers.tests has the shared tables, and cases.tests the random ones |
 | tests/model.tests, tests/wide.tests | The two models. Keep them apart from the code, and from each other |
 | test/ | Scripts that run large tables, or programs that import the package. They share helpers.stet and importing_project.sh |
-| slow/ | The timing scripts at their widest. They take minutes, so run them by hand with `stet run` |
+| slow/ | The timing scripts at their widest. They take minutes, so run them by hand. Use `stet build`, since `stet run` is several times slower |
